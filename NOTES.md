@@ -1,0 +1,25 @@
+# Notes
+
+## Open questions about the spec
+SPEC.md is a short brief. These are the readings that were chosen, and the owner may want others.
+
+- **How deep does a wildcard go?** `*` names each field at its own level, so a nested record gets
+  its defaults. `**` is every field at every level, down to the depth limit.
+- **What does a record mean with no group after it?** Its type's default fields. After `-`, it
+  means the whole record.
+- **What does a selection with only exclusions start from?** The defaults, so `-title` is the
+  default fields without `title`, and `author(-name)` is the author's defaults without `name`.
+- **Does an exclusion inside a preset beat the client's own inclusion?** Yes, since the spec says
+  "wherever it is written". Use `union` to add to a mask regardless of how it was written.
+- **What does the depth limit count?** The names in a path, whether or not their types are recursive.
+- **Where is "a group under a field that has no children"?** At the `(`, or at the `.` of a path.
+
+## Rules that must always hold
+1. A field that I excluded is never wanted, wherever I wrote the exclusion.
+2. I get each field that I asked for and didn't exclude, and no other.
+3. Selections that name the same fields are equal and print identically, and what's printed reads
+   back as the same mask.
+4. An intersection wants just the fields that both masks want, so a client can't get past a mask of
+   what it's allowed to see.
+5. No mask wants a path that's longer than the depth limit.
+6. A mistake in a selection is an error at its exact position, and never a crash or a guess.
