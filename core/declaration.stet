@@ -1,0 +1,47 @@
+// What a service says about its records, and the mistakes that it can make there.
+
+// `record` names the field's record type. A plain field has none.
+pub data Field { name: Text, record: Text? = none }
+
+pub data RecordType {
+  name: Text,
+  fields: List<Field>,
+  // The fields that a client gets when it doesn't choose. If this is left out, it's the plain ones.
+  defaults: List<Text>? = none,
+}
+
+// The most names that a path may have. Each costs a few stack frames, so it can't be unlimited.
+pub const highest_max_depth = 100
+
+pub type SchemaError =
+  | max_depth_out_of_range(Int)
+  | duplicate_type(Text)
+  | unknown_type(Text)
+  | invalid_name(Member)
+  | duplicate_name(Member)
+  | unknown_default(Member)
+  | empty_defaults(Text)
+
+// A name within a record type.
+pub data Member { record: Text, name: Text }
+
+SchemaError is Shown {
+  fn text(self) -> Text {
+    match self {
+      :max_depth_out_of_range(n) => "max_depth is {n}, and has to be from 1 to {highest_max_depth}"
+      :duplicate_type(name) => "the type {name} is declared twice"
+      :unknown_type(name) => "the type {name} isn't declared"
+      :invalid_name(it) => "'{it.name}' in {it.record} can't be written in a selection"
+      :duplicate_name(it) => "'{it.name}' is declared twice in {it.record}"
+      :unknown_default(it) => "the default '{it.name}' isn't a field of {it.record}"
+      :empty_defaults(name) => "the defaults of {name} reach no plain field within max_depth"
+    }
+  }
+}
+
+// A name can have any character but these, so `first-name`, `$ref` and `größe` need no quoting.
+pub const name_enders = ascii_set_where(c => c <= ' ' or c == 0x7f or ",.()*@".has(c))
+
+pub fn is_name(text: Str) -> Bool {
+  not text.is_empty() and not text.starts_with("-") and text.find_in(name_enders) is none
+}
