@@ -5,6 +5,8 @@ pub type RecordId = index of Layout.records
 
 pub type Layout { records: List<Record>, pub readonly root: Scope }
 
+Layout is Equal
+
 pub data Record { name: Text, fields: List<Field>, positions: Map<Text, Size> }
 
 pub data Field {

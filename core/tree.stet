@@ -10,6 +10,8 @@ pub type Mixed { pub readonly children: List<Tree> }
   claim any child in @children { child is not :nothing }
   claim any child in @children { child is not :everything }
 
+Mixed is Equal
+
 // Returns the tree of a record, given the trees of its fields.
 pub fn Tree.of(take children: List<Tree>) -> Tree {
   if children.all(child => child is :nothing) { return :nothing }

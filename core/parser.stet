@@ -1,0 +1,87 @@
+// Reads the notation, and looks up each name as it goes, so the first mistake is the one reported.
+//
+//     list = term ("," term)*
+//     term = name | name "." term | name "(" list ")"
+//
+// Each recursion uses up one of the scope's levels, so the depth limit bounds the stack.
+import scan
+import ./declaration { Member, name_enders }
+import ./layout { Layout, Scope }
+import ./picks { Picks }
+import ./problem { Problem, SelectionError }
+
+type Parser { input: scan.Scanner, layout: read Layout }
+
+pub fn parse(text: Str, layout: Layout, scope: Scope) -> Picks fails SelectionError {
+  var parser = Parser { input: scan.new(text), layout }
+  picks = parser.list(scope)
+  match parser.input.skip_to_token() {
+    none => picks
+    some(')') => fail parser.error(:unopened_group, parser.input.offset())
+    some(_) => fail parser.error(:expected_comma, parser.input.offset())
+  }
+}
+
+fn Parser.list(edit self, scope: Scope) -> Picks fails SelectionError {
+  var picks = @term(scope)
+  while @input.eat_token(",") { picks.add(@term(scope)) }
+  picks
+}
+
+fn Parser.term(edit self, scope: Scope) -> Picks fails SelectionError {
+  start = @next_offset()
+  at = @field_position(scope)
+  if scope.levels == 0 { fail @too_deep(start) }
+
+  field = @layout.record(scope).fields[at]
+  opener = @next_offset()
+  if @input.eat(".") { return @term(@scope_inside(scope, at, opener)).under(at) }
+  if @input.eat("(") {
+    return @group(@scope_inside(scope, at, opener), opener).under(at)
+  }
+
+  // The client asked for this record by name, so it mustn't silently come out empty.
+  if field.default_depth > scope.levels { fail @too_deep(start) }
+  Picks { extent: :defaults }.under(at)
+}
+
+// Reads the rest of a group whose "(" was at `opener`.
+fn Parser.group(edit self, scope: Scope, opener: Size) -> Picks fails SelectionError {
+  picks = @list(scope)
+  if @input.eat_token(")") { return picks }
+  if @input.is_at_end() { fail @error(:unclosed_group, opener) }
+  fail @error(:expected_comma, @input.offset())
+}
+
+// Reads a field's name, and returns its position in the record.
+fn Parser.field_position(edit self, scope: Scope) -> Size fails SelectionError {
+  start = @next_offset()
+  name = @input.eat_until_one_of(name_enders)
+  if name.is_empty() { fail @error(:expected_field, start) }
+
+  record = @layout.record(scope)
+  record.positions.get(name)
+    else fail @error(:unknown_field(Member { record: record.name, name }), start)
+}
+
+// Returns the scope that the "." or "(" at `opener` leads into.
+fn Parser.scope_inside(self, scope: Scope, at: Size, opener: Size) -> Scope fails SelectionError {
+  record = @layout.record(scope)
+  field = record.fields[at]
+  scope.inside(field)
+    else fail @error(:no_children(Member { record: record.name, name: field.name }), opener)
+}
+
+// Skips whitespace, and returns where the next token starts.
+fn Parser.next_offset(edit self) -> Size {
+  _ = @input.skip_to_token()
+  @input.offset()
+}
+
+fn Parser.too_deep(self, offset: Size) -> SelectionError {
+  @error(:too_deep(@layout.root.levels), offset)
+}
+
+fn Parser.error(self, take problem: Problem, offset: Size) -> SelectionError {
+  SelectionError.new(problem, @input.text, offset)
+}

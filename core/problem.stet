@@ -1,0 +1,41 @@
+// What can be wrong with a selection or a path.
+import scan
+import ./declaration { Member }
+
+pub type Problem =
+  | unknown_field(Member)
+  | no_children(Member)
+  | too_deep(Int)
+  | expected_field
+  | expected_comma
+  | unclosed_group
+  | unopened_group
+
+// `offset` counts bytes from 0. `line` and `column` count from 1, and the column is in characters.
+pub data SelectionError { problem: Problem, offset: Size, line: Int, column: Int }
+
+pub fn SelectionError.new(take problem: Problem, text: Str, offset: Size) -> SelectionError {
+  position = scan.position(text, offset)
+  SelectionError { problem, offset, line: position.line, column: position.column }
+}
+
+Problem is Shown {
+  fn text(self) -> Text {
+    match self {
+      :unknown_field(it) => "{it.record} has no field '{it.name}'"
+      :no_children(it) => "'{it.name}' in {it.record} has no fields inside it"
+      :too_deep(limit) => "this goes past the depth limit of {limit}"
+      :expected_field => "expected a field"
+      :expected_comma => "expected a comma"
+      :unclosed_group => "this '(' is never closed"
+      :unopened_group => "this ')' closes nothing"
+    }
+  }
+}
+
+SelectionError is Shown {
+  fn text(self) -> Text {
+    if @line == 1 { return "column {@column}: {@problem}" }
+    "line {@line}, column {@column}: {@problem}"
+  }
+}

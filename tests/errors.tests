@@ -1,0 +1,53 @@
+import fieldmask { Member, RecordType, Schema, SelectionError, plain }
+import ./blog { blog }
+
+fn message(text: Str, max_depth: Int = 4) -> Text {
+  mask = blog(max_depth).parse(text) catch e { return "{e}" }
+  "accepted as {mask}"
+}
+
+test "an unknown field is an error at its name" {
+  expect blog().parse("id,author(nmae)") fails SelectionError {
+    problem: :unknown_field(Member { record: "User", name: "nmae" }),
+    offset: 10,
+    line: 1,
+    column: 11,
+  }
+
+  expect message("name") == "column 1: Post has no field 'name'"
+  expect message("ID") == "column 1: Post has no field 'ID'"
+  expect message("comments.author. title") == "column 18: User has no field 'title'"
+  expect message("id,\n  titel,(") == "line 2, column 3: Post has no field 'titel'"
+}
+
+test "a group or a path under a plain field is an error where it opens" {
+  expect message("id,title(x)") == "column 9: 'title' in Post has no fields inside it"
+  expect message("author.name ()") == "column 13: 'name' in User has no fields inside it"
+  expect message("id.id") == "column 3: 'id' in Post has no fields inside it"
+}
+
+test "a name past the depth limit is an error" {
+  expect message("author.posts.id", 3) == "accepted as author(posts(id))"
+  expect message("author.posts.id", 2) == "column 14: this goes past the depth limit of 2"
+  expect message("author(posts)", 2) == "column 8: this goes past the depth limit of 2"
+}
+
+test message {
+  ",id", 4              => "column 1: expected a field"
+  "id,", 4              => "column 4: expected a field"
+  "id,,title", 4        => "column 4: expected a field"
+  "author()", 4         => "column 8: expected a field"
+  "author.", 4          => "column 8: expected a field"
+  "author.(id)", 4      => "column 8: expected a field"
+  "id title", 4         => "column 4: expected a comma"
+  "id\0", 4             => "column 3: expected a comma"
+  "author(id name)", 4  => "column 11: expected a comma"
+  "author(id).name", 4  => "column 11: expected a comma"
+  "author(posts(id)", 4 => "column 7: this '(' is never closed"
+  "author(id))", 4      => "column 11: this ')' closes nothing"
+}
+
+test "an offset counts bytes, and a column counts characters" {
+  sizes = Schema.new([RecordType { name: "Shoe", fields: [plain("größe")] }], "Shoe", 1)
+  expect sizes.parse("größe,x") fails SelectionError { offset: 8, column: 7, .. }
+}

@@ -1,0 +1,37 @@
+import fieldmask { RecordType, Schema, nested, plain }
+import ./blog { blog, standard }
+
+test "paths and groups name the same fields, in any order and any number of times" {
+  text = each(
+    "id,author(name,posts(title))",
+    "author.posts.title,author.name,id",
+    "author(posts.title),id,id,author(name),author.posts(title)",
+    " id ,\n\tauthor ( name , posts . title ) ",
+  )
+
+  expect standard(text) == "id,author(name,posts(title))"
+  expect blog().parse(text) == blog().parse("id,author(name,posts(title))")
+}
+
+test "a record with no group means its defaults" {
+  expect standard(each("", " \n")) == "id,title"
+  expect standard("author") == "author(id,name)"
+  expect standard("author,author.email") == "author(id,name,email)"
+  expect standard("comments") == "comments(text,author(id,name))"
+  expect standard("comments.author.email,comments") == "comments(text,author(id,name,email))"
+}
+
+test "a type that lists no defaults has its plain fields as defaults" {
+  fields = [plain("first-name"), nested("$parent", "Person"), plain("größe")]
+  people = Schema.new([RecordType { name: "Person", fields }], "Person", 3)
+  expect people.parse("").text() == "first-name,größe"
+  expect people.parse("$parent,größe").text() == "$parent(first-name,größe),größe"
+}
+
+test "defaults stop at the depth limit" {
+  expect standard("comments", max_depth: 2) == "comments(text)"
+
+  fields = [plain("id"), plain("note"), nested("next", "Link")]
+  links = Schema.new([RecordType { name: "Link", fields, defaults: ["id", "next"] }], "Link", 3)
+  expect links.parse("").text() == "id,next(id,next(id))"
+}
