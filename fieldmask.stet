@@ -49,3 +49,11 @@ Mask is Shown {
   // Returns the standard form, which is the same for equal masks and reads back as this one.
   fn text(self) -> Text { printer.print(@tree, @layout) }
 }
+
+// Returns whether the mask has the field at a dotted path, such as `author.name`. A record is
+// wanted if any field inside it is, and nothing past the depth limit is wanted.
+//
+// It fails if the schema has no such path, so that a typing mistake doesn't just hide a field.
+pub fn Mask.wants(self, path: Str) -> Bool fails SelectionError {
+  parser.parse_path(path, @layout) is some(slots) and @tree.has(slots)
+}

@@ -99,6 +99,13 @@ pub fn Layout.record(self, scope: Scope) -> read Record { @records[scope.record]
 // Whether a field has anything to select here. A Tree has a child for just the fields that do.
 pub fn Scope.has_room_for(self, field: Field) -> Bool { field.depth <= @levels }
 
+// Returns which of a Tree's children stands for the field that was declared at this position.
+pub fn Layout.slot(self, scope: Scope, at: Size) -> Size? {
+  fields = @record(scope).fields
+  if not scope.has_room_for(fields[at]) { return none }
+  fields[..at].count(field => scope.has_room_for(field))
+}
+
 // Returns the scope inside one of this scope's fields, or none if that's a plain field.
 pub fn Scope.inside(self, field: Field) -> Scope? {
   Scope { record: try field.record, levels: @levels - 1 }

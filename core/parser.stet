@@ -22,6 +22,25 @@ pub fn parse(text: Str, layout: Layout, scope: Scope) -> Picks fails SelectionEr
   }
 }
 
+// Reads one dotted path, and returns the path of that field in a Tree. Returns none if the depth
+// limit leaves it out of every mask.
+pub fn parse_path(text: Str, layout: Layout) -> List<Size>? fails SelectionError {
+  var parser = Parser { input: scan.new(text), layout }
+  var scope = layout.root, slots = List<Size>(), is_within_limit = true
+  loop {
+    at = parser.field_position(scope)
+    if layout.slot(scope, at) is some(slot) { slots.push(slot) } else { is_within_limit = false }
+
+    dot = parser.next_offset()
+    if parser.input.is_at_end() {
+      return if is_within_limit { slots } else { none }
+    }
+
+    if not parser.input.eat(".") { fail parser.error(:expected_dot, dot) }
+    scope = parser.scope_inside(scope, at, dot)
+  }
+}
+
 fn Parser.list(edit self, scope: Scope) -> Picks fails SelectionError {
   var picks = @term(scope)
   while @input.eat_token(",") { picks.add(@term(scope)) }

@@ -8,6 +8,7 @@ pub type Problem =
   | too_deep(Int)
   | expected_field
   | expected_comma
+  | expected_dot
   | unclosed_group
   | unopened_group
 
@@ -27,6 +28,7 @@ Problem is Shown {
       :too_deep(limit) => "this goes past the depth limit of {limit}"
       :expected_field => "expected a field"
       :expected_comma => "expected a comma"
+      :expected_dot => "expected a dot, since this has to be one path"
       :unclosed_group => "this '(' is never closed"
       :unopened_group => "this ')' closes nothing"
     }
