@@ -1,7 +1,7 @@
 // Reads the notation, and looks up each name as it goes, so the first mistake is the one reported.
 //
 //     list = term ("," term)*
-//     term = name | name "." term | name "(" list ")"
+//     term = "*" | "**" | name | name "." term | name "(" list ")"
 //
 // Each recursion uses up one of the scope's levels, so the depth limit bounds the stack.
 import scan
@@ -49,6 +49,11 @@ fn Parser.list(edit self, scope: Scope) -> Picks fails SelectionError {
 
 fn Parser.term(edit self, scope: Scope) -> Picks fails SelectionError {
   start = @next_offset()
+  if @input.eat("*") {
+    if scope.levels == 0 { fail @too_deep(start) }
+    return Picks { extent: if @input.eat("*") { :everything } else { :each_field } }
+  }
+
   at = @field_position(scope)
   if scope.levels == 0 { fail @too_deep(start) }
 

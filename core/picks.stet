@@ -3,7 +3,7 @@ import ./layout { Layout, Scope }
 import ./tree { Tree }
 
 // How much of a record was named at once. Each case covers those before it.
-pub type Extent = unnamed | defaults
+pub type Extent = unnamed | defaults | each_field | everything
 
 // `fields` has the fields that were named one by one, by their declared position.
 pub data Picks { extent: Extent = :unnamed, fields: Map<Size, Picks> = Map() }
@@ -33,11 +33,13 @@ const no_picks = Picks {}
 pub fn Picks.included(self, layout: Layout, scope: Scope, inherited: Extent = :unnamed) -> Tree {
   // A record that's wanted, with nothing chosen inside it, gets its defaults.
   extent = wider(@extent, if @fields.is_empty() { :defaults } else { inherited })
+  if extent is :everything { return :everything }
+
   var children = List<Tree>()
   for at, field in layout.record(scope).fields {
     if not scope.has_room_for(field) { continue }
 
-    is_covered = extent is :defaults and field.is_default
+    is_covered = extent is :each_field or (extent is :defaults and field.is_default)
     if not is_covered and not @fields.has(at) {
       children.push(:nothing)
     } else if scope.inside(field) is some(inside) {

@@ -9,9 +9,15 @@ pub fn print(tree: Tree, layout: Layout) -> Text {
 }
 
 fn write_fields(edit out: Text, tree: Tree, layout: Layout, scope: Scope) {
+  // Spelling out all of a recursive type could take millions of names. A flat record is short.
+  fields = layout.record(scope).fields
+  if tree is :everything and fields.any(f => f.record is not none and scope.has_room_for(f)) {
+    return out.add("**")
+  }
+
   start = out.size
   var slot = 0
-  for field in layout.record(scope).fields {
+  for field in fields {
     if not scope.has_room_for(field) { continue }
 
     child = tree.child(slot)

@@ -29,10 +29,14 @@ test "a group or a path under a plain field is an error where it opens" {
 test "a name past the depth limit is an error" {
   expect message("author.posts.id", 3) == "accepted as author(posts(id))"
   expect message("author.posts.id", 2) == "column 14: this goes past the depth limit of 2"
+  expect message("author.*", 1) == "column 8: this goes past the depth limit of 1"
   expect message("author(posts)", 2) == "column 8: this goes past the depth limit of 2"
 }
 
 test message {
+  "*(id)", 4            => "column 2: expected a comma"
+  "***", 4              => "column 3: expected a comma"
+  "ti*", 4              => "column 1: Post has no field 'ti'"
   ",id", 4              => "column 1: expected a field"
   "id,", 4              => "column 4: expected a field"
   "id,,title", 4        => "column 4: expected a field"

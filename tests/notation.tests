@@ -35,3 +35,28 @@ test "defaults stop at the depth limit" {
   links = Schema.new([RecordType { name: "Link", fields, defaults: ["id", "next"] }], "Link", 3)
   expect links.parse("").text() == "id,next(id,next(id))"
 }
+
+test "one star names each field, so nested records get their defaults" {
+  expect standard("*") == "id,title,body,author(id,name),comments(text,author(id,name))"
+  expect standard(each("author(*)", "author.*")) == "author(id,name,email,posts(id,title))"
+  expect standard("author(posts.body,*)") == "author(id,name,email,posts(id,title,body))"
+}
+
+test "two stars name everything, down to the depth limit" {
+  mask = blog().parse("comments.**")
+  expect mask.wants("comments.replies.author.email")
+  expect not mask.wants(each("id", "comments.replies.author.posts"))
+  expect mask.text() == "comments(**)"
+  expect standard("**,id,author.name", max_depth: 100) == "**"
+}
+
+test "wildcards pass over records that the depth limit leaves no room for" {
+  expect standard(each("*", "**"), max_depth: 1) == "id,title,body"
+  expect standard(each("author.*", "author.**"), max_depth: 2) == "author(id,name,email)"
+}
+
+test "a wildcard and the fields that it stands for print identically" {
+  text =
+    each("**", "*,author.*,comments.*", "id,title,body,author(id,name,email),comments(email,text)")
+  expect standard(text, max_depth: 2) == "**"
+}
