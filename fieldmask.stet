@@ -6,7 +6,7 @@ pub module
 import ./core/declaration
 import ./core/layout { Layout }
 import ./core/parser
-import ./core/picks { Picks }
+import ./core/selection { Selection }
 import ./core/printer
 import ./core/problem
 import ./core/tree { Tree }
@@ -36,8 +36,8 @@ pub fn Schema.new(types: [RecordType], root: Str, max_depth: Int) -> Schema fail
 
 // Reads a client's selection. Blank text selects the defaults.
 pub fn Schema.parse(self, text: Str) -> Mask fails SelectionError {
-  picks = if text.is_blank() { Picks {} } else { parser.parse(text, @layout, @layout.root) }
-  Mask { layout: @layout, tree: picks.included(@layout, @layout.root) }
+  selection = if text.is_blank() { Selection {} } else { parser.parse(text, @layout, @layout.root) }
+  Mask { layout: @layout, tree: selection.resolve(@layout) }
 }
 
 // A set of a schema's fields. Masks that have the same fields are `==`.

@@ -1,22 +1,23 @@
 // Reads the notation, and looks up each name as it goes, so the first mistake is the one reported.
 //
-//     list = term ("," term)*
+//     list = item ("," item)*
+//     item = term | "-" term
 //     term = "*" | "**" | name | name "." term | name "(" list ")"
 //
 // Each recursion uses up one of the scope's levels, so the depth limit bounds the stack.
 import scan
 import ./declaration { Member, name_enders }
 import ./layout { Layout, Scope }
-import ./picks { Picks }
+import ./selection { Selection }
 import ./problem { Problem, SelectionError }
 
-type Parser { input: scan.Scanner, layout: read Layout }
+type Parser { input: scan.Scanner, layout: read Layout, is_excluding: Bool = false }
 
-pub fn parse(text: Str, layout: Layout, scope: Scope) -> Picks fails SelectionError {
+pub fn parse(text: Str, layout: Layout, scope: Scope) -> Selection fails SelectionError {
   var parser = Parser { input: scan.new(text), layout }
-  picks = parser.list(scope)
+  selection = parser.list(scope)
   match parser.input.skip_to_token() {
-    none => picks
+    none => selection
     some(')') => fail parser.error(:unopened_group, parser.input.offset())
     some(_) => fail parser.error(:expected_comma, parser.input.offset())
   }
@@ -41,17 +42,29 @@ pub fn parse_path(text: Str, layout: Layout) -> List<Size>? fails SelectionError
   }
 }
 
-fn Parser.list(edit self, scope: Scope) -> Picks fails SelectionError {
-  var picks = @term(scope)
-  while @input.eat_token(",") { picks.add(@term(scope)) }
-  picks
+fn Parser.list(edit self, scope: Scope) -> Selection fails SelectionError {
+  var selection = @item(scope)
+  while @input.eat_token(",") { selection.add(@item(scope)) }
+  selection
 }
 
-fn Parser.term(edit self, scope: Scope) -> Picks fails SelectionError {
+fn Parser.item(edit self, scope: Scope) -> Selection fails SelectionError {
+  start = @next_offset()
+  if not @input.eat("-") { return @term(scope) }
+
+  // In `-author(*,-name)`, the name would have to come back, and an exclusion always wins.
+  if @is_excluding { fail @error(:nested_exclusion, start) }
+  @is_excluding = true
+  term = @term(scope)
+  @is_excluding = false
+  Selection { excluded: take term.included }
+}
+
+fn Parser.term(edit self, scope: Scope) -> Selection fails SelectionError {
   start = @next_offset()
   if @input.eat("*") {
     if scope.levels == 0 { fail @too_deep(start) }
-    return Picks { extent: if @input.eat("*") { :everything } else { :each_field } }
+    return Selection.of(if @input.eat("*") { :everything } else { :each_field })
   }
 
   at = @field_position(scope)
@@ -65,14 +78,14 @@ fn Parser.term(edit self, scope: Scope) -> Picks fails SelectionError {
   }
 
   // The client asked for this record by name, so it mustn't silently come out empty.
-  if field.default_depth > scope.levels { fail @too_deep(start) }
-  Picks { extent: :defaults }.under(at)
+  if not @is_excluding and field.default_depth > scope.levels { fail @too_deep(start) }
+  Selection.of(:defaults).under(at)
 }
 
 // Reads the rest of a group whose "(" was at `opener`.
-fn Parser.group(edit self, scope: Scope, opener: Size) -> Picks fails SelectionError {
-  picks = @list(scope)
-  if @input.eat_token(")") { return picks }
+fn Parser.group(edit self, scope: Scope, opener: Size) -> Selection fails SelectionError {
+  selection = @list(scope)
+  if @input.eat_token(")") { return selection }
   if @input.is_at_end() { fail @error(:unclosed_group, opener) }
   fail @error(:expected_comma, @input.offset())
 }
@@ -81,7 +94,7 @@ fn Parser.group(edit self, scope: Scope, opener: Size) -> Picks fails SelectionE
 fn Parser.field_position(edit self, scope: Scope) -> Size fails SelectionError {
   start = @next_offset()
   name = @input.eat_until_one_of(name_enders)
-  if name.is_empty() { fail @error(:expected_field, start) }
+  if name.is_empty() or name.starts_with("-") { fail @error(:expected_field, start) }
 
   record = @layout.record(scope)
   record.positions.get(name)

@@ -3,6 +3,9 @@ import ./layout { Layout, Scope }
 import ./tree { Tree }
 
 pub fn print(tree: Tree, layout: Layout) -> Text {
+  // Empty text would read back as the defaults.
+  if tree is :nothing { return "-*" }
+
   var out = ""
   write_fields(edit out, tree, layout, layout.root)
   out

@@ -6,6 +6,7 @@ pub type Problem =
   | unknown_field(Member)
   | no_children(Member)
   | too_deep(Int)
+  | nested_exclusion
   | expected_field
   | expected_comma
   | expected_dot
@@ -26,6 +27,7 @@ Problem is Shown {
       :unknown_field(it) => "{it.record} has no field '{it.name}'"
       :no_children(it) => "'{it.name}' in {it.record} has no fields inside it"
       :too_deep(limit) => "this goes past the depth limit of {limit}"
+      :nested_exclusion => "an exclusion can't be inside another"
       :expected_field => "expected a field"
       :expected_comma => "expected a comma"
       :expected_dot => "expected a dot, since this has to be one path"

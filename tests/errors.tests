@@ -34,6 +34,13 @@ test "a name past the depth limit is an error" {
 }
 
 test message {
+  "-", 4                => "column 2: expected a field"
+  "--id", 4             => "column 2: expected a field"
+  "author.-name", 4     => "column 8: expected a field"
+  "-titel", 4           => "column 2: Post has no field 'titel'"
+  "-id(x)", 4           => "column 4: 'id' in Post has no fields inside it"
+  "-author.posts.id", 2 => "column 15: this goes past the depth limit of 2"
+  "-author(*,-name)", 4 => "column 11: an exclusion can't be inside another"
   "*(id)", 4            => "column 2: expected a comma"
   "***", 4              => "column 3: expected a comma"
   "ti*", 4              => "column 1: Post has no field 'ti'"

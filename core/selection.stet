@@ -1,0 +1,99 @@
+// What a selection names, before defaults and the depth limit are applied.
+import ./layout { Layout, Scope }
+import ./tree { Tree, combine }
+
+// Exclusions are kept apart until the end, so it can't matter where they were written.
+pub data Selection { included: Picks = Picks {}, excluded: Picks = Picks {} }
+
+// How much of a record was named at once. Each case covers those before it.
+pub type Extent = unnamed | defaults | each_field | everything
+
+// `fields` has the fields that were named one by one, by their declared position.
+pub data Picks { extent: Extent = :unnamed, fields: Map<Size, Picks> = Map() }
+
+pub fn Selection.of(extent: Extent) -> Selection { Selection { included: Picks { extent } } }
+
+pub fn Selection.add(edit self, take other: Selection) {
+  @included.add(take other.included)
+  @excluded.add(take other.excluded)
+}
+
+// Returns the same selection as the enclosing record sees it. The field at `at` is included even if
+// its group has only exclusions.
+pub fn Selection.under(take self, at: Size) -> Selection {
+  var outer = Selection {}
+  if not @excluded.is_empty() { outer.excluded.fields[at] = take @excluded }
+  outer.included.fields[at] = take @included
+  outer
+}
+
+// Returns the fields that this selects from the layout's root.
+pub fn Selection.resolve(self, layout: Layout) -> Tree {
+  included = @included.to_include(layout, layout.root)
+  combine(:difference, included, @excluded.to_exclude(layout, layout.root))
+}
+
+pub fn Picks.is_empty(self) -> Bool { @extent is :unnamed and @fields.is_empty() }
+
+fn wider(a: Extent, b: Extent) -> Extent {
+  if Int(a) >= Int(b) { a } else { b }
+}
+
+fn Picks.add(edit self, take other: Picks) {
+  @extent = wider(@extent, other.extent)
+  for at, inner in take other.fields {
+    if edit @fields.get(at) is some(known) { known.add(inner) } else { @fields[at] = inner }
+  }
+}
+
+const no_picks = Picks {}
+
+// Returns the fields that these picks include. `inherited` is what the enclosing record's extent
+// asks of this one.
+fn Picks.to_include(self, layout: Layout, scope: Scope, inherited: Extent = :unnamed) -> Tree {
+  // A record that's wanted, with nothing chosen inside it, gets its defaults.
+  extent = wider(@extent, if @fields.is_empty() { :defaults } else { inherited })
+  if extent is :everything { return :everything }
+
+  var children = List<Tree>()
+  for at, field in layout.record(scope).fields {
+    if not scope.has_room_for(field) { continue }
+
+    is_covered = extent is :each_field or (extent is :defaults and field.is_default)
+    if not is_covered and not @fields.has(at) {
+      children.push(:nothing)
+    } else if scope.inside(field) is some(inside) {
+      inner = @fields.get(at) else no_picks
+      children.push(inner.to_include(layout, inside, if is_covered { :defaults } else { :unnamed }))
+    } else {
+      children.push(:everything)
+    }
+  }
+
+  Tree.of(children)
+}
+
+// Returns the fields that these picks exclude. Whatever they name goes whole, defaults or not.
+fn Picks.to_exclude(self, layout: Layout, scope: Scope) -> Tree {
+  if @extent is not :unnamed { return :everything }
+  if @fields.is_empty() { return :nothing }
+
+  var children = List<Tree>()
+  for at, field in layout.record(scope).fields {
+    if not scope.has_room_for(field) { continue }
+
+    if @fields.get(at) is some(inner) {
+      children.push(
+        if scope.inside(field) is some(inside) {
+          inner.to_exclude(layout, inside)
+        } else {
+          :everything
+        }
+      )
+    } else {
+      children.push(:nothing)
+    }
+  }
+
+  Tree.of(children)
+}
