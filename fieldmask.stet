@@ -5,7 +5,7 @@ pub module
 
 import ./core/declaration
 import ./core/layout { Layout }
-import ./core/parser
+import ./core/parser { Presets }
 import ./core/selection { Selection }
 import ./core/printer
 import ./core/problem
@@ -13,8 +13,9 @@ import ./core/tree { Tree }
 
 pub type Field = declaration.Field
 pub type RecordType = declaration.RecordType
-pub type Member = declaration.Member
+pub type Preset = declaration.Preset
 pub type SchemaError = declaration.SchemaError
+pub type Member = problem.Member
 pub type Problem = problem.Problem
 pub type SelectionError = problem.SelectionError
 
@@ -26,17 +27,38 @@ pub fn nested(name: Str, record: Str) -> Field { Field { name, record } }
 
 // The record types of a service, as seen from one of them. Make it once, and use it for every
 // request.
-pub type Schema { layout: Frozen<Layout> }
+pub type Schema { layout: Frozen<Layout>, presets: Presets }
 
 // Selections start at the type named `root`. `max_depth` is the most names that a path may have, so
-// `author.name` needs 2. It can be from 1 to 100.
-pub fn Schema.new(types: [RecordType], root: Str, max_depth: Int) -> Schema fails SchemaError {
-  Schema { layout: Frozen.of(Layout.new(types, root, max_depth)) }
+// `author.name` needs 2. It can be from 1 to 100. A preset may use the presets that come before it.
+pub fn Schema.new(types: [RecordType], root: Str, max_depth: Int, presets: [Preset] = []) -> Schema
+    fails SchemaError {
+  var schema = Schema { layout: Frozen.of(Layout.new(types, root, max_depth)), presets: Map() }
+  for preset in presets { schema.add_preset(preset) }
+  schema
+}
+
+fn Schema.add_preset(edit self, preset: Preset) fails SchemaError {
+  scope = @layout.scope_of(preset.record) else fail :unknown_type(preset.record)
+  member = Member { record: preset.record, name: preset.name }
+  if not declaration.is_name(preset.name) { fail :invalid_name(member) }
+  if @presets.has((scope.record, preset.name)) { fail :duplicate_name(member) }
+
+  selection = parser.parse(preset.selection, @layout, @presets, scope) catch e {
+    fail :invalid_preset(member, e)
+  }
+
+  @presets[(scope.record, preset.name)] = selection
 }
 
 // Reads a client's selection. Blank text selects the defaults.
 pub fn Schema.parse(self, text: Str) -> Mask fails SelectionError {
-  selection = if text.is_blank() { Selection {} } else { parser.parse(text, @layout, @layout.root) }
+  selection = if text.is_blank() {
+    Selection {}
+  } else {
+    parser.parse(text, @layout, @presets, @layout.root)
+  }
+
   Mask { layout: @layout, tree: selection.resolve(@layout) }
 }
 

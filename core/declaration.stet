@@ -1,4 +1,5 @@
 // What a service says about its records, and the mistakes that it can make there.
+import ./problem { Member, SelectionError }
 
 // `record` names the field's record type. A plain field has none.
 pub data Field { name: Text, record: Text? = none }
@@ -9,6 +10,9 @@ pub data RecordType {
   // The fields that a client gets when it doesn't choose. If this is left out, it's the plain ones.
   defaults: List<Text>? = none,
 }
+
+// A selection of a record type's fields, which clients write as `@name`.
+pub data Preset { record: Text, name: Text, selection: Text }
 
 // The most names that a path may have. Each costs a few stack frames, so it can't be unlimited.
 pub const highest_max_depth = 100
@@ -21,9 +25,7 @@ pub type SchemaError =
   | duplicate_name(Member)
   | unknown_default(Member)
   | empty_defaults(Text)
-
-// A name within a record type.
-pub data Member { record: Text, name: Text }
+  | invalid_preset(Member, SelectionError)
 
 SchemaError is Shown {
   fn text(self) -> Text {
@@ -35,6 +37,7 @@ SchemaError is Shown {
       :duplicate_name(it) => "'{it.name}' is declared twice in {it.record}"
       :unknown_default(it) => "the default '{it.name}' isn't a field of {it.record}"
       :empty_defaults(name) => "the defaults of {name} reach no plain field within max_depth"
+      :invalid_preset(it, error) => "in the preset @{it.name} of {it.record}, {error}"
     }
   }
 }

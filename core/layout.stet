@@ -1,9 +1,10 @@
 // A service's record types, checked and linked to each other.
-import ./declaration { Member, RecordType, SchemaError, highest_max_depth, is_name }
+import ./declaration { RecordType, SchemaError, highest_max_depth, is_name }
+import ./problem { Member }
 
 pub type RecordId = index of Layout.records
 
-pub type Layout { records: List<Record>, pub readonly root: Scope }
+pub type Layout { records: List<Record>, ids: Map<Text, RecordId>, pub readonly root: Scope }
 
 Layout is Equal
 
@@ -45,7 +46,7 @@ pub fn Layout.new(types: [RecordType], root: Str, max_depth: Int) -> Layout fail
     }
   }
 
-  Layout { records, root: Scope { record: root_id, levels: max_depth } }
+  Layout { records, ids, root: Scope { record: root_id, levels: max_depth } }
 }
 
 fn link(declared: RecordType, ids: Map<Text, RecordId>) -> Record fails SchemaError {
@@ -92,6 +93,11 @@ fn least_depths(records: [Record], follows: fn(Field) -> Bool) -> List<Int> fail
     records.size,
     at => depths[at] else fail SchemaError.empty_defaults(records[at].name),
   )
+}
+
+// Returns the scope of a selection that starts at the named type.
+pub fn Layout.scope_of(self, record: Str) -> Scope? {
+  Scope { record: try @ids.get(record), levels: @root.levels }
 }
 
 pub fn Layout.record(self, scope: Scope) -> read Record { @records[scope.record] }

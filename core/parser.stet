@@ -2,19 +2,30 @@
 //
 //     list = item ("," item)*
 //     item = term | "-" term
-//     term = "*" | "**" | name | name "." term | name "(" list ")"
+//     term = "*" | "**" | "@" name | name | name "." term | name "(" list ")"
 //
 // Each recursion uses up one of the scope's levels, so the depth limit bounds the stack.
 import scan
-import ./declaration { Member, name_enders }
-import ./layout { Layout, Scope }
+import ./declaration { name_enders }
+import ./layout { Layout, RecordId, Scope }
 import ./selection { Selection }
-import ./problem { Problem, SelectionError }
+import ./problem { Member, Problem, SelectionError }
 
-type Parser { input: scan.Scanner, layout: read Layout, is_excluding: Bool = false }
+// The presets that have been read so far, by record type and name.
+pub type Presets = Map<(RecordId, Text), Selection>
 
-pub fn parse(text: Str, layout: Layout, scope: Scope) -> Selection fails SelectionError {
-  var parser = Parser { input: scan.new(text), layout }
+const no_presets: Presets = Map()
+
+type Parser {
+  input: scan.Scanner,
+  layout: read Layout,
+  presets: read Presets,
+  is_excluding: Bool = false,
+}
+
+pub fn parse(text: Str, layout: Layout, presets: Presets, scope: Scope) -> Selection
+    fails SelectionError {
+  var parser = Parser { input: scan.new(text), layout, presets }
   selection = parser.list(scope)
   match parser.input.skip_to_token() {
     none => selection
@@ -26,7 +37,7 @@ pub fn parse(text: Str, layout: Layout, scope: Scope) -> Selection fails Selecti
 // Reads one dotted path, and returns the path of that field in a Tree. Returns none if the depth
 // limit leaves it out of every mask.
 pub fn parse_path(text: Str, layout: Layout) -> List<Size>? fails SelectionError {
-  var parser = Parser { input: scan.new(text), layout }
+  var parser = Parser { input: scan.new(text), layout, presets: no_presets }
   var scope = layout.root, slots = List<Size>(), is_within_limit = true
   loop {
     at = parser.field_position(scope)
@@ -62,6 +73,7 @@ fn Parser.item(edit self, scope: Scope) -> Selection fails SelectionError {
 
 fn Parser.term(edit self, scope: Scope) -> Selection fails SelectionError {
   start = @next_offset()
+  if @input.eat("@") { return @preset(scope, start) }
   if @input.eat("*") {
     if scope.levels == 0 { fail @too_deep(start) }
     return Selection.of(if @input.eat("*") { :everything } else { :each_field })
@@ -80,6 +92,19 @@ fn Parser.term(edit self, scope: Scope) -> Selection fails SelectionError {
   // The client asked for this record by name, so it mustn't silently come out empty.
   if not @is_excluding and field.default_depth > scope.levels { fail @too_deep(start) }
   Selection.of(:defaults).under(at)
+}
+
+// Reads the name after the "@" at `start`, and returns what the preset's own text would give here.
+fn Parser.preset(edit self, scope: Scope, start: Size) -> Selection fails SelectionError {
+  name = @input.eat_until_one_of(name_enders)
+  preset = @presets.get((scope.record, name)) else {
+    member = Member { record: @layout.record(scope).name, name }
+    fail @error(:unknown_preset(member), start)
+  }
+
+  if scope.levels == 0 { fail @too_deep(start) }
+  if @is_excluding and not preset.excluded.is_empty() { fail @error(:nested_exclusion, start) }
+  preset.cut(scope.levels)
 }
 
 // Reads the rest of a group whose "(" was at `opener`.

@@ -1,9 +1,12 @@
 // What can be wrong with a selection or a path.
 import scan
-import ./declaration { Member }
+
+// A name within a record type.
+pub data Member { record: Text, name: Text }
 
 pub type Problem =
   | unknown_field(Member)
+  | unknown_preset(Member)
   | no_children(Member)
   | too_deep(Int)
   | nested_exclusion
@@ -25,6 +28,7 @@ Problem is Shown {
   fn text(self) -> Text {
     match self {
       :unknown_field(it) => "{it.record} has no field '{it.name}'"
+      :unknown_preset(it) => "{it.record} has no preset '@{it.name}'"
       :no_children(it) => "'{it.name}' in {it.record} has no fields inside it"
       :too_deep(limit) => "this goes past the depth limit of {limit}"
       :nested_exclusion => "an exclusion can't be inside another"

@@ -27,6 +27,12 @@ pub fn Selection.under(take self, at: Size) -> Selection {
   outer
 }
 
+// Returns a copy without the paths of more than `levels` names. Otherwise, presets that are nested
+// in each other could go deeper than the depth limit allows anything to recurse.
+pub fn Selection.cut(self, levels: Int) -> Selection {
+  Selection { included: @included.cut(levels), excluded: @excluded.cut(levels) }
+}
+
 // Returns the fields that this selects from the layout's root.
 pub fn Selection.resolve(self, layout: Layout) -> Tree {
   included = @included.to_include(layout, layout.root)
@@ -44,6 +50,13 @@ fn Picks.add(edit self, take other: Picks) {
   for at, inner in take other.fields {
     if edit @fields.get(at) is some(known) { known.add(inner) } else { @fields[at] = inner }
   }
+}
+
+fn Picks.cut(self, levels: Int) -> Picks {
+  var kept = Picks { extent: @extent }
+  if levels == 0 { return kept }
+  for at, inner in @fields { kept.fields[at] = inner.cut(levels - 1) }
+  kept
 }
 
 const no_picks = Picks {}

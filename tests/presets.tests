@@ -1,0 +1,93 @@
+import fieldmask { Member, Preset, Schema, SelectionError }
+import ./blog { blog_types }
+
+fn with_presets(presets: [(Str, Str, Str)], max_depth: Int = 4) -> Schema {
+  declared = presets.map(((record, name, selection)) => Preset { record, name, selection })
+  Schema.new(blog_types(), "Post", max_depth, declared)
+}
+
+fn standard(text: Str) -> Text {
+  schema = with_presets([
+    ("User", "card", "name,email"),
+    ("User", "private", "email,posts"),
+    ("User", "safe", "-@private"),
+    ("Post", "card", "title,author(@card)"),
+    ("Post", "thread", "id,comments(text,replies(text,replies.text))"),
+  ])
+
+  schema.parse(text).text()
+}
+
+test "a preset stands for its selection, in the type that declares it" {
+  expect standard("@card") == "title,author(name,email)"
+  expect standard(each("id,author(@card)", "author.@card,id")) == "id,author(name,email)"
+  expect standard("@card,-author.email,body") == "title,body,author(name)"
+}
+
+test "an exclusion in a preset wins too" {
+  expect standard(each("author(email,name,@safe)", "author.@safe,author(name,email)"))
+    == "author(name)"
+  expect standard("author(@safe)") == "author(id,name)"
+}
+
+test "a preset can be excluded, unless it has exclusions" {
+  expect standard("author(**,-@private)") == "author(id,name)"
+  expect standard("id,-author(@safe)") fails SelectionError {
+    problem: :nested_exclusion,
+    offset: 11,
+    ..,
+  }
+}
+
+test "a preset stops at the depth limit" {
+  expect standard("author.posts.@thread") == "author(posts(id,comments(text)))"
+  expect standard("author.posts.author.posts.@card") fails SelectionError {
+    problem: :too_deep(4),
+    offset: 26,
+    ..,
+  }
+}
+
+test "an unknown preset is an error at its sign" {
+  expect standard("author(id, @thread)") fails SelectionError {
+    problem: :unknown_preset(Member { record: "User", name: "thread" }),
+    offset: 11,
+    ..,
+  }
+
+  expect standard(each("@", "@ card")) fails SelectionError {
+    problem: :unknown_preset(_),
+    offset: 0,
+    ..,
+  }
+
+  expect standard("@card(id)") fails SelectionError { problem: :expected_comma, offset: 5, .. }
+}
+
+fn refusal(presets: [(Str, Str, Str)]) -> Text {
+  _ = with_presets(presets) catch e { return "{e}" }
+  "accepted"
+}
+
+test "presets are checked when they're declared" {
+  expect refusal([("Page", "a", "id")]) == "the type Page isn't declared"
+  expect refusal([("Post", "@a", "id")]) == "'@a' in Post can't be written in a selection"
+  expect refusal([("Post", "a", "id"), ("Post", "a", "id")]) == "'a' is declared twice in Post"
+  expect refusal([("Post", "a", "")]) == "in the preset @a of Post, column 1: expected a field"
+  expect refusal([("User", "a", "id,title")])
+    == "in the preset @a of User, column 4: User has no field 'title'"
+
+  expect refusal([("Post", "a", "@a")])
+    == "in the preset @a of Post, column 1: Post has no preset '@a'"
+}
+
+test "presets that double at each step stay within the depth limit" {
+  var presets: List<Preset> = [Preset { record: "Comment", name: "0", selection: "text" }]
+  for n in 1..=200 {
+    selection = "@{n - 1},@{n - 1},replies(@{n - 1})"
+    presets.push(Preset { record: "Comment", name: "{n}", selection })
+  }
+
+  mask = Schema.new(blog_types(), "Comment", 3, presets).parse("@200")
+  expect mask.text() == "text,replies(text,replies(text))"
+}
