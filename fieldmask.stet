@@ -9,7 +9,7 @@ import ./core/parser { Presets }
 import ./core/selection { Selection }
 import ./core/printer
 import ./core/problem
-import ./core/tree { Tree }
+import ./core/tree { Operation, Tree, combine }
 
 pub type Field = declaration.Field
 pub type RecordType = declaration.RecordType
@@ -78,4 +78,37 @@ Mask is Shown {
 // It fails if the schema has no such path, so that a typing mistake doesn't just hide a field.
 pub fn Mask.wants(self, path: Str) -> Bool fails SelectionError {
   parser.parse_path(path, @layout) is some(slots) and @tree.has(slots)
+}
+
+pub fn Mask.is_empty(self) -> Bool { @tree is :nothing }
+
+// Two masks can be combined only if their schemas have the same types, root and depth limit.
+pub data DifferentSchemas {}
+
+DifferentSchemas is Shown {
+  fn text(self) -> Text { "the masks come from different schemas" }
+}
+
+// Returns the fields that both masks want.
+pub fn Mask.intersect(self, other: Mask) -> Mask fails DifferentSchemas {
+  @combined(:intersection, other)
+}
+
+// Returns the fields that either mask wants. A mask doesn't remember its exclusions, so one that
+// was written in just one of the selections has no effect on the other.
+pub fn Mask.union(self, other: Mask) -> Mask fails DifferentSchemas { @combined(:union, other) }
+
+// Returns the fields that this mask wants and the other doesn't.
+pub fn Mask.without(self, other: Mask) -> Mask fails DifferentSchemas {
+  @combined(:difference, other)
+}
+
+// Returns whether the other mask wants every field that this one does.
+pub fn Mask.is_subset_of(self, other: Mask) -> Bool fails DifferentSchemas {
+  @without(other).is_empty()
+}
+
+fn Mask.combined(self, operation: Operation, other: Mask) -> Mask fails DifferentSchemas {
+  if @layout != other.layout { fail DifferentSchemas {} }
+  Mask { layout: @layout, tree: combine(operation, @tree, other.tree) }
 }

@@ -1,5 +1,9 @@
-import fieldmask { Member, RecordType, Schema, SelectionError, nested, plain }
-import ./blog { blog }
+import fieldmask {
+  DifferentSchemas, Mask, Member, RecordType, Schema, SelectionError, nested, plain,
+}
+import ./blog { blog, blog_types }
+
+fn mask_of(text: Str) -> Mask { blog().parse(text) }
 
 test "a mask wants its plain fields and the records around them" {
   mask = blog().parse("id,author.posts.title")
@@ -30,4 +34,31 @@ test "asking about a path that isn't in the schema is an error" {
   expect mask.wants("id.x") fails SelectionError { problem: :no_children(_), offset: 2, .. }
   expect mask.wants("") fails SelectionError { problem: :expected_field, offset: 0, .. }
   expect mask.wants("id,title") fails SelectionError { problem: :expected_dot, offset: 2, .. }
+}
+
+test "masks combine as sets of fields" {
+  asked = mask_of("id,author(name,email)")
+  allowed = mask_of("id,title,author(**,-email,-posts)")
+  expect asked.intersect(allowed).text() == "id,author(name)"
+  expect asked.union(allowed).text() == "id,title,author(id,name,email)"
+  expect asked.without(allowed).text() == "author(email)"
+  expect not asked.is_subset_of(allowed) and asked.intersect(allowed).is_subset_of(allowed)
+}
+
+test "a record that's left with no fields isn't wanted" {
+  common = mask_of("author.id").intersect(mask_of("author.name"))
+  expect common.is_empty() and not common.wants("author") and common == mask_of("-*")
+}
+
+test "two halves make the whole" {
+  expect mask_of("**,-comments.author.id").union(mask_of("comments.author.id")) == mask_of("**")
+}
+
+test "masks of different schemas aren't equal, and can't be combined" {
+  other = each(blog(3), Schema.new(blog_types(), "User", 4)).parse("id")
+  expect mask_of("id") != other
+  expect mask_of("id").intersect(other) fails DifferentSchemas {}
+  expect mask_of("id").union(other) fails DifferentSchemas {}
+  expect mask_of("id").without(other) fails DifferentSchemas {}
+  expect mask_of("id").is_subset_of(other) fails DifferentSchemas {}
 }
