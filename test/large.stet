@@ -1,0 +1,49 @@
+// Runs the largest inputs through the built package: megabytes of text, the highest depth limit,
+// and records with a thousand fields.
+import fieldmask { RecordType, Schema, nested, plain }
+
+fn check(is_right: Bool, what: Str) {
+  if not is_right { panic("wrong answer for {what}") }
+}
+
+// Each node has two children, so `**` stands for about 2^100 paths.
+fn deepest() {
+  fields = [plain("id"), nested("left", "Node"), nested("right", "Node")]
+  schema = Schema.new([RecordType { name: "Node", fields }], "Node", max_depth: 100)
+  leftmost = "{"left.".repeat(99)}id"
+  most = schema.parse("**,-{leftmost}")
+  check(not most.wants(leftmost) and most.wants("{"right.".repeat(99)}id"), "the deepest paths")
+  check(schema.parse(most.text()) == most, "the deepest standard form")
+  check(most.union(schema.parse(leftmost)).text() == "**", "the deepest union")
+
+  // These are 10,000 different paths of 100 names each.
+  paths = List.filled_by(10_000, n => {
+    turns =
+      List.filled_by(99, bit => if bit < 14 and ((n >> bit) & 1) == 1 { "right" } else { "left" })
+    "{turns.join(".")}.id"
+  })
+
+  many = schema.parse(paths.join(","))
+  check(paths.all(path => many.wants(path)), "5 MB of deep paths")
+  check(schema.parse(many.text()) == many, "their standard form")
+  check(many.without(most) == schema.parse(leftmost), "their difference")
+
+  _ = schema.parse("left(".repeat(1_000_000)) catch e {
+    return check(e.problem == :too_deep(100) and e.offset == 500, "a million open groups")
+  }
+
+  check(false, "a million open groups")
+}
+
+fn widest() {
+  names = List.filled_by(1000, n => "f{n}")
+  fields = names.map(name => plain(name)) + [nested("next", "Row")]
+  schema = Schema.new([RecordType { name: "Row", fields }], "Row", max_depth: 3)
+  mask = schema.parse("{"next(*,-f7),".repeat(500_000)}f0")
+  check(names.all(name => mask.wants("next.{name}") == (name != "f7")), "6 MB of repeated groups")
+}
+
+fn main() {
+  deepest()
+  widest()
+}
