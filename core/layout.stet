@@ -4,9 +4,18 @@ import ./problem { Member }
 
 pub type RecordId = index of Layout.records
 
-pub type Layout { records: List<Record>, ids: Map<Text, RecordId>, pub readonly root: Scope }
+pub type Layout {
+  records: List<Record>,
+  ids: Map<Text, RecordId>,
+  signature: Text,
+  pub readonly root: Scope,
+}
 
-Layout is Equal
+// Layouts are compared each time that two masks are. Comparing one text is far quicker than
+// walking every field of a large schema.
+Layout is Equal {
+  fn equals(self, other: Layout) -> Bool { @root == other.root and @signature == other.signature }
+}
 
 pub data Record { name: Text, fields: List<Field>, positions: Map<Text, Size> }
 
@@ -46,7 +55,8 @@ pub fn Layout.new(types: [RecordType], root: Str, max_depth: Int) -> Layout fail
     }
   }
 
-  Layout { records, ids, root: Scope { record: root_id, levels: max_depth } }
+  signature = signature_of(records)
+  Layout { records, ids, signature, root: Scope { record: root_id, levels: max_depth } }
 }
 
 fn link(declared: RecordType, ids: Map<Text, RecordId>) -> Record fails SchemaError {
@@ -93,6 +103,22 @@ fn least_depths(records: [Record], follows: fn(Field) -> Bool) -> List<Int> fail
     records.size,
     at => depths[at] else fail SchemaError.empty_defaults(records[at].name),
   )
+}
+
+// Spells out all that was declared. A field's name can't hold the punctuation that's used here. A
+// type's name can, so its size comes first.
+fn signature_of(records: [Record]) -> Text {
+  var out = ""
+  for record in records {
+    out.add("({record.name.size} {record.name}")
+    for field in record.fields {
+      out.add(",{field.name}")
+      if field.record is some(inner) { out.add(".{Int(inner)}") }
+      if field.is_default { out.push('*') }
+    }
+  }
+
+  out
 }
 
 // Returns the scope of a selection that starts at the named type.

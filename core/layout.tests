@@ -70,3 +70,24 @@ test "defaults are fields, and lead to a plain one" {
   expect Layout.new(wrapped, "Wrapper", 1) fails :empty_defaults("Wrapper")
   expect Layout.new(wrapped, "A", 1) succeeds
 }
+
+test "layouts are equal only if all that was declared is the same" {
+  a = record("A", [("id", none), ("x", "A")])
+  b = record("B", [("id", none)])
+  layout = Layout.new([a, b], "A", 2)
+  expect layout == Layout.new([a, b], "A", 2)
+  expect layout != Layout.new([a, b], "B", 2)
+  expect layout != Layout.new([a, b], "A", 3)
+  expect layout != Layout.new([a, record("C", [("id", none)])], "A", 2)
+
+  changed = each(
+    record("A", [("id", none)]),
+    record("A", [("id", none), ("y", "A")]),
+    record("A", [("id", none), ("x", "B")]),
+    record("A", [("id", none), ("x", none)], ["id"]),
+    record("A", [("id", none), ("x", "A")], ["id", "x"]),
+    record("A", [("x", "A"), ("id", none)]),
+  )
+
+  expect layout != Layout.new([changed, b], "A", 2)
+}
