@@ -9,7 +9,7 @@ import ./core/parser { Presets }
 import ./core/selection { Selection }
 import ./core/printer
 import ./core/problem
-import ./core/tree { Operation, Tree, combine }
+import ./core/tree { Operation, Shape, Tree, combine, fits, is_combination, is_subset, is_within }
 
 pub type Field = declaration.Field
 pub type RecordType = declaration.RecordType
@@ -91,21 +91,44 @@ DifferentSchemas is Shown {
 
 // Returns the fields that both masks want.
 pub fn Mask.intersect(self, other: Mask) -> Mask fails DifferentSchemas {
+  claim fails == (@layout != other.layout)
+  claim if succeeds {
+    is_combination(result.tree, :intersection, @tree, other.tree)
+  }
+
   @combined(:intersection, other)
 }
 
 // Returns the fields that either mask wants. A mask doesn't remember its exclusions, so one that
 // was written in just one of the selections has no effect on the other.
-pub fn Mask.union(self, other: Mask) -> Mask fails DifferentSchemas { @combined(:union, other) }
+pub fn Mask.union(self, other: Mask) -> Mask fails DifferentSchemas {
+  claim fails == (@layout != other.layout)
+  claim if succeeds { is_combination(result.tree, :union, @tree, other.tree) }
+
+  @combined(:union, other)
+}
 
 // Returns the fields that this mask wants and the other doesn't.
 pub fn Mask.without(self, other: Mask) -> Mask fails DifferentSchemas {
+  claim fails == (@layout != other.layout)
+  claim if succeeds { is_combination(result.tree, :difference, @tree, other.tree) }
+
   @combined(:difference, other)
 }
 
 // Returns whether the other mask wants every field that this one does.
 pub fn Mask.is_subset_of(self, other: Mask) -> Bool fails DifferentSchemas {
-  @without(other).is_empty()
+  claim fails == (@layout != other.layout)
+  claim if succeeds {
+    every shape: Shape {
+      if fits(@tree, shape) and fits(other.tree, shape) {
+        result == is_within(@tree, other.tree, shape)
+      }
+    }
+  }
+
+  if @layout != other.layout { fail DifferentSchemas {} }
+  is_subset(@tree, other.tree)
 }
 
 fn Mask.combined(self, operation: Operation, other: Mask) -> Mask fails DifferentSchemas {

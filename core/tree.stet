@@ -1,5 +1,6 @@
 // A set of fields, with one representation for each set. A Tree knows fields only by position, and
 // leaves their names and types to the schema.
+part tree_proofs
 
 // A plain field is :nothing or :everything, and so is a record that's wholly out or wholly in. That
 // keeps "all of a recursive type" small, however many paths it stands for.
@@ -14,6 +15,12 @@ Mixed is Equal
 
 // Returns the tree of a record, given the trees of its fields.
 pub fn Tree.of(take children: List<Tree>) -> Tree {
+  claim if result is :mixed(record) {
+    identical(record.children, old children)
+  } else {
+    every child in old children { child == result }
+  }
+
   if children.all(child => child is :nothing) { return :nothing }
   if children.all(child => child is :everything) { return :everything }
   :mixed(Mixed { children })
@@ -21,6 +28,8 @@ pub fn Tree.of(take children: List<Tree>) -> Tree {
 
 // Returns whether the set has the plain field at this path, or some part of the record there.
 pub fn Tree.has(self, path: [Size]) -> Bool {
+  claim result == holds(self, path)
+
   match self {
     :nothing => false
     :everything => true
@@ -41,6 +50,8 @@ table keeps(operation: Operation, in_left: Bool, in_right: Bool) -> Bool {
 
 // Combines two sets of the same record's fields.
 pub fn combine(operation: Operation, left: Tree, right: Tree) -> Tree {
+  claim is_combination(result, operation, left, right)
+
   size = match (left, right) {
     (:mixed(record), _) | (_, :mixed(record)) => record.children.size
     else => {
@@ -52,7 +63,87 @@ pub fn combine(operation: Operation, left: Tree, right: Tree) -> Tree {
   Tree.of(List.filled_by(size, at => combine(operation, left.child(at), right.child(at))))
 }
 
+// Returns whether every field of `left` is in `right`.
+pub fn is_subset(left: Tree, right: Tree) -> Bool {
+  claim every shape: Shape {
+    if fits(left, shape) and fits(right, shape) { result == is_within(left, right, shape) }
+  }
+
+  extra = combine(:difference, left, right)
+  prove every shape: Shape {
+    if fits(extra, shape) { (extra is :nothing) == is_within(extra, :nothing, shape) }
+  } by {
+    same_fields_make_same_tree(extra, :nothing, shape)
+  }
+
+  extra is :nothing
+}
+
 // Returns the tree of one of a record's fields.
 pub fn Tree.child(self, at: Size) -> read Tree {
   if self is :mixed(record) { record.children[at] } else { self }
+}
+
+// The claims are written in terms of these definitions, which are never compiled.
+
+// The fields of a record, down to the depth limit. A plain field has none.
+pub spec data Shape { fields: List<Shape> }
+
+// A path of any length.
+pub spec data Route { steps: List<Size> }
+
+pub spec fn leads_to_plain_field(shape: Shape, path: [Size]) -> Bool {
+  if path.is_empty() { return shape.fields.is_empty() }
+  path[0] < shape.fields.size and leads_to_plain_field(shape.fields[path[0]], path[1..])
+}
+
+// Whether a tree is a set of this record's fields, and not of some other's.
+pub spec fn fits(tree: Tree, shape: Shape) -> Bool {
+  :mixed(record) = tree else return true
+  record.children.size == shape.fields.size
+    and every at in 0..shape.fields.size { fits(record.children[at], shape.fields[at]) }
+}
+
+pub spec fn holds(tree: Tree, path: [Size]) -> Bool {
+  :mixed(record) = tree else return tree is :everything
+  path.is_empty() or (path[0] < record.children.size and holds(record.children[path[0]], path[1..]))
+}
+
+pub spec fn is_combination(tree: Tree, operation: Operation, left: Tree, right: Tree) -> Bool {
+  every shape: Shape {
+    if fits(left, shape) and fits(right, shape) {
+      fits(tree, shape) and every route: Route {
+        if leads_to_plain_field(shape, route.steps) {
+          holds(tree, route.steps) == match operation {
+            :intersection => holds(left, route.steps) and holds(right, route.steps)
+            :union => holds(left, route.steps) or holds(right, route.steps)
+            :difference => holds(left, route.steps) and not holds(right, route.steps)
+          }
+        }
+      }
+    }
+  }
+}
+
+// Whether each plain field that's in `subset` is also in `whole`.
+pub spec fn is_within(subset: Tree, whole: Tree, shape: Shape) -> Bool {
+  every route: Route {
+    if leads_to_plain_field(shape, route.steps) and holds(subset, route.steps) {
+      holds(whole, route.steps)
+    }
+  }
+}
+
+// A set of fields has only one tree, so comparing or printing a tree does the same for the set.
+pub proof fn same_fields_make_same_tree(a: Tree, b: Tree, shape: Shape) {
+  require fits(a, shape), fits(b, shape)
+
+  claim (a == b) == (is_within(a, b, shape) and is_within(b, a, shape))
+
+  if a != b {
+    different_trees_differ_in_a_field(a, b, shape)
+    route = Route { steps: path_where_they_differ(a, b, shape) }
+    prove leads_to_plain_field(shape, route.steps)
+      and holds(a, route.steps) != holds(b, route.steps)
+  }
 }
