@@ -3,8 +3,6 @@
 //     list = item ("," item)*
 //     item = term | "-" term
 //     term = "*" | "**" | "@" name | name | name "." term | name "(" list ")"
-//
-// Each recursion uses up one of the scope's levels, so the depth limit bounds the stack.
 import scan
 import ./declaration { name_enders }
 import ./layout { Layout, RecordId, Scope }
@@ -54,6 +52,7 @@ pub fn parse_path(text: Str, layout: Layout) -> List<Size>? fails SelectionError
 }
 
 fn Parser.list(edit self, scope: Scope) -> Selection fails SelectionError {
+  // allow(may-not-terminate): Each "." or "(" uses up a level, and `term` fails when none is left.
   var selection = @item(scope)
   while @input.eat_token(",") { selection.add(@item(scope)) }
   selection

@@ -48,6 +48,7 @@ fn wider(a: Extent, b: Extent) -> Extent {
 fn Picks.add(edit self, take other: Picks) {
   @extent = wider(@extent, other.extent)
   for at, inner in take other.fields {
+    // allow(may-not-terminate): Picks are no deeper than the depth limit.
     if edit @fields.get(at) is some(known) { known.add(inner) } else { @fields[at] = inner }
   }
 }
@@ -77,6 +78,8 @@ fn Picks.to_include(self, layout: Layout, scope: Scope, inherited: Extent = :unn
       children.push(:nothing)
     } else if scope.inside(field) is some(inside) {
       inner = @fields.get(at) else no_picks
+
+      // allow(may-not-terminate): Each call has one level fewer, and no field has room at 0.
       children.push(inner.to_include(layout, inside, if is_covered { :defaults } else { :unnamed }))
     } else {
       children.push(:everything)
