@@ -140,10 +140,5 @@ pub proof fn same_fields_make_same_tree(a: Tree, b: Tree, shape: Shape) {
 
   claim (a == b) == (is_within(a, b, shape) and is_within(b, a, shape))
 
-  if a != b {
-    different_trees_differ_in_a_field(a, b, shape)
-    route = Route { steps: path_where_they_differ(a, b, shape) }
-    prove leads_to_plain_field(shape, route.steps)
-      and holds(a, route.steps) != holds(b, route.steps)
-  }
+  if a != b { different_trees_differ_in_a_field(a, b, shape) }
 }
