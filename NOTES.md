@@ -23,3 +23,20 @@ SPEC.md is a short brief. These are the readings that were chosen, and the owner
    what it's allowed to see.
 5. No mask wants a path that's longer than the depth limit.
 6. A mistake in a selection is an error at its exact position, and never a crash or a guess.
+
+## Other rules
+- Groups under the same field are merged before defaults apply, so `author(-id),author(email)` is
+  `author(-id,email)`, which is just the e-mail address.
+- Excluding part of a record, as in `-author.id`, doesn't ask for the rest of it.
+- A record with no wanted fields left isn't wanted.
+- Names are case-sensitive. They can have any character except ASCII whitespace, ASCII control
+  characters and `,.()*@`, and can't start with `-`.
+- An empty group, a stray comma, and a group after a wildcard or a preset are errors.
+- Only the first mistake is reported. A group that's never closed is reported at its `(`.
+- Naming a record is an error if the depth limit leaves no room for any of its defaults. Excluding
+  that record is allowed.
+- `wants` answers false for a real path that's past the depth limit.
+- A schema is refused if some type's defaults never reach a plain field, or if the root's don't
+  within the depth limit. A blank preset is refused too.
+- Masks from two `Schema.new` calls can be combined if the types, their order, the root and the
+  depth limit are the same. Presets may differ.
