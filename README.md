@@ -78,12 +78,12 @@ the same mask under the same schema, so it makes a good cache key.
 A mask is a tree of field positions. For any two trees of the same record, and calls that return,
 it's proved that:
 - `intersect`, `union` and `without` give exactly the plain fields that are in both, in either, or in
-  just the first. Exclusions are applied by that same subtraction.
+  just the first.
 - `is_subset_of` is true exactly when every plain field of the first is in the second.
 - Those four calls fail only when the schemas compare as different.
 - Two trees are equal exactly when they have the same plain fields.
 
-The rest is only tested: parsing, defaults, wildcards, presets, the depth limit, error positions,
-looking up a path's names, comparing schemas, printing, and that a parsed tree matches its schema.
-Besides examples, generated selections are compared with a model that keeps plain sets of paths.
+The rest is only tested: parsing, exclusions, defaults, wildcards, presets, the depth limit, error
+positions, `wants`, comparing schemas, printing, and that a parsed tree matches its schema. Besides
+examples, generated selections are compared with a model that keeps plain sets of paths.
 test/large.stet runs selections of 5 MB and a depth of 100. Indexes are checked at run time.
