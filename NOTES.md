@@ -31,6 +31,8 @@ SPEC.md is a short brief. These are the readings that were chosen, and the owner
 - A record with no wanted fields left isn't wanted.
 - Names are case-sensitive. They can have any character except ASCII whitespace, ASCII control
   characters and `,.()*@`, and can't start with `-`.
+- Whitespace is a space, a tab, a line feed, a form feed or a carriage return. A selection of any
+  other space, such as a no-break one, isn't blank.
 - An empty group, a stray comma, and a group after a wildcard or a preset are errors.
 - Only the first mistake is reported. A group that's never closed is reported at its `(`.
 - Naming a record is an error if the depth limit leaves no room for any of its defaults. Excluding

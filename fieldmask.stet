@@ -53,7 +53,7 @@ fn Schema.add_preset(edit self, preset: Preset) fails SchemaError {
 
 // Reads a client's selection. Blank text selects the defaults.
 pub fn Schema.parse(self, text: Str) -> Mask fails SelectionError {
-  selection = if text.is_blank() {
+  selection = if parser.is_blank(text) {
     Selection {}
   } else {
     parser.parse(text, @layout, @presets, @layout.root)

@@ -21,6 +21,12 @@ type Parser {
   is_excluding: Bool = false,
 }
 
+// `Str.is_blank` would also accept a no-break space, which can be the name of a field.
+pub fn is_blank(text: Str) -> Bool {
+  var input = scan.new(text)
+  input.skip_to_token() is none
+}
+
 pub fn parse(text: Str, layout: Layout, presets: Presets, scope: Scope) -> Selection
     fails SelectionError {
   var parser = Parser { input: scan.new(text), layout, presets }

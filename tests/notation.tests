@@ -1,4 +1,4 @@
-import fieldmask { RecordType, Schema, nested, plain }
+import fieldmask { RecordType, Schema, SelectionError, nested, plain }
 import ./blog { blog, standard }
 
 test "paths and groups name the same fields, in any order and any number of times" {
@@ -59,4 +59,17 @@ test "a wildcard and the fields that it stands for print identically" {
   text =
     each("**", "*,author.*,comments.*", "id,title,body,author(id,name,email),comments(email,text)")
   expect standard(text, max_depth: 2) == "**"
+}
+
+test "only the whitespace that's skipped between names makes a selection blank" {
+  expect standard(" \t\n\u{c}\r") == "id,title"
+  expect standard("\u{b}") fails SelectionError { problem: :expected_field, offset: 0, .. }
+
+  // These look blank, but a field can have any of them as its name.
+  name = each("\u{a0}", "\u{200b}", "\u{feff}")
+  expect standard(name) fails SelectionError { problem: :unknown_field(_), offset: 0, .. }
+
+  fields = [plain("id"), plain(name)]
+  odd = Schema.new([RecordType { name: "Odd", fields, defaults: ["id"] }], "Odd", 1)
+  expect odd.parse(name).text() == name
 }
