@@ -2,8 +2,8 @@
 // follows the README's words, and calls nothing of the package's.
 import fieldmask { Mask, Preset, SelectionError }
 import random { Rng }
-import ./syntax { Item, Place, Term, draw_items, text_of }
-import ./world { World, boxes, draw_worlds }
+import ./syntax { Item, Place, Service, Term, draw_services, text_of }
+import ./world { World, boxes, pick }
 
 // A selection is flattened into these. A path is a list of names.
 data Written {
@@ -19,14 +19,15 @@ fn Written.note(edit self, place: Place, paths: [List<Text>]) {
   if place.is_excluded { @unwanted.extend(paths) } else { @wanted.extend(paths) }
 }
 
-fn Written.items(edit self, items: [Item], world: World, place: Place) {
+fn Written.items(edit self, items: [Item], service: Service, place: Place) {
   for item in items {
-    @term(item.term, world, Place { ..place, is_excluded: place.is_excluded or item.is_excluded })
+    @term(item.term, service, Place { ..place, is_excluded: place.is_excluded or item.is_excluded })
   }
 }
 
-fn Written.term(edit self, term: Term, world: World, place: Place) {
-  if not place.is_excluded { @chosen_in.add(place.path) }
+fn Written.term(edit self, term: Term, service: Service, place: Place) {
+  world = service.world
+  if not place.is_excluded and term is not :preset(_) { @chosen_in.add(place.path) }
 
   // A record that's named means its defaults, unless it's being excluded.
   only_defaults = not place.is_excluded
@@ -38,8 +39,10 @@ fn Written.term(edit self, term: Term, world: World, place: Place) {
       @note(place, world.leaves_of(field, place.path, only_defaults))
     }
     :stars => @note(place, world.leaves(place.record, place.path, only_defaults: false))
-    :dot(name, rest) => @term(rest.value, world, @open(name, world, place))
-    :group(name, items) => @items(items, world, @open(name, world, place))
+    // A preset means what its text would here. No path past the depth limit is ever noted.
+    :preset(name) => @items(service.preset(place.record, name).items, service, place)
+    :dot(name, rest) => @term(rest.value, service, @open(name, world, place))
+    :group(name, items) => @items(items, service, @open(name, world, place))
   }
 }
 
@@ -50,10 +53,11 @@ fn Written.open(edit self, name: Str, world: World, place: Place) -> Place {
 }
 
 // Returns the dotted paths of the plain fields that a selection names.
-fn paths_of(items: [Item], world: World) -> Set<Text> {
+fn paths_of(items: [Item], service: Service) -> Set<Text> {
+  world = service.world
   var written = Written {}
   written.opened[[]] = world.root
-  written.items(items, world, Place { record: world.root })
+  written.items(items, service, Place { record: world.root })
 
   var wanted = copy written.wanted
   for path, record in written.opened {
@@ -65,14 +69,9 @@ fn paths_of(items: [Item], world: World) -> Set<Text> {
 
 data Sample { text: Text, paths: Set<Text> }
 
-fn draw_sample(edit rng: Rng, world: World) -> Sample {
-  items = if rng.chance(0.05) {
-    []
-  } else {
-    draw_items(edit rng, world, Place { record: world.root })
-  }
-
-  Sample { text: text_of(items), paths: paths_of(items, world) }
+fn draw_sample(edit rng: Rng, service: Service) -> Sample {
+  items = if rng.chance(0.05) { [] } else { service.draw_selection(edit rng) }
+  Sample { text: text_of(items), paths: paths_of(items, service) }
 }
 
 // Asks about every plain field, to one level past the limit, and about the records around them.
@@ -95,9 +94,10 @@ fn expect_fields(mask: Mask, paths: Set<Text>, world: World) {
 
 test "a mask has the model's fields, and prints as any other with those fields does" (seed: u32) {
   var rng = random.new(seed)
-  for world in draw_worlds(edit rng) {
-    schema = world.schema()
-    model = draw_sample(edit rng, world)
+  for service in draw_services(edit rng) {
+    world = service.world
+    schema = service.schema()
+    model = draw_sample(edit rng, service)
     mask = schema.parse(model.text)
     expect_fields(mask, model.paths, world)
     expect schema.parse(mask.text()) == mask
@@ -110,12 +110,13 @@ test "a mask has the model's fields, and prints as any other with those fields d
 
 test "masks combine and compare as the model's sets do" (seed: u32) {
   var rng = random.new(seed)
-  for world in draw_worlds(edit rng) {
-    a = draw_sample(edit rng, world)
-    b = draw_sample(edit rng, world)
+  for service in draw_services(edit rng) {
+    world = service.world
+    a = draw_sample(edit rng, service)
+    b = draw_sample(edit rng, service)
 
     // Each mask has a schema of its own, which was declared in the same way.
-    (mask, other) = (world.schema().parse(a.text), world.schema().parse(b.text))
+    (mask, other) = (service.schema().parse(a.text), service.schema().parse(b.text))
     expect_fields(mask.intersect(other), a.paths.intersection(b.paths), world)
     expect_fields(mask.union(other), a.paths.union(b.paths), world)
     expect_fields(mask.without(other), a.paths.difference(b.paths), world)
@@ -125,23 +126,47 @@ test "masks combine and compare as the model's sets do" (seed: u32) {
   }
 }
 
-test "a preset means what its text would" (seed: u32) {
+test "a preset means what its text would, at the root and inside any record" (seed: u32) {
   var rng = random.new(seed)
-  for world in draw_worlds(edit rng) {
-    declared = draw_items(edit rng, world, Place { record: world.root })
-    own = draw_items(edit rng, world, Place { record: world.root })
-    schema = world.schema([Preset { record: world.root, name: "p", selection: text_of(declared) }])
-    expect_fields(schema.parse("{text_of(own)},@p"), paths_of(own + declared, world), world)
+  for service in draw_services(edit rng) {
+    schema = service.schema()
+    for term in preset_uses(service, Place { record: service.world.root }) {
+      used = Item { is_excluded: false, term }
+      var selections: List<List<Item>> = [[used], service.draw_selection(edit rng) + [used]]
+      if not service.has_exclusion(service.world.root, [used]) {
+        selections.push([
+          Item { is_excluded: true, term },
+          Item { is_excluded: false, term: :stars },
+        ])
+      }
+
+      items = pick(edit rng, selections)
+      expect_fields(schema.parse(text_of(items)), paths_of(items, service), service.world)
+    }
   }
+}
+
+// Returns a term for each preset at each path that the depth limit allows, such as `a.b.@c`.
+fn preset_uses(service: Service, place: Place) -> List<Term> {
+  var terms =
+    service.presets.filter(it => it.record == place.record).map(it => Term.preset(it.name))
+  for field in service.world.record(place.record).fields {
+    if field.record is none or place.path.size + 1 == service.world.max_depth { continue }
+    for inner in preset_uses(service, place.inside(field.name, service.world)) {
+      terms.push(:dot(field.name, Box.of(inner)))
+    }
+  }
+
+  terms
 }
 
 test "a stray name is reported where it was put" (seed: u32) {
   var rng = random.new(seed)
-  for world in draw_worlds(edit rng) {
-    text = text_of(draw_items(edit rng, world, Place { record: world.root }))
+  for service in draw_services(edit rng) {
+    text = text_of(service.draw_selection(edit rng))
     for at in 0..=text.size {
       if at < text.size and text[at] != ',' { continue }
-      expect world.schema().parse("{text[..at]},stray{text[at..]}") fails SelectionError {
+      expect service.schema().parse("{text[..at]},stray{text[at..]}") fails SelectionError {
         problem: :unknown_field(_),
         offset: at + 1,
         ..,
@@ -156,7 +181,7 @@ test "any jumble of tokens is a mask that reads back, or an error inside the tex
   picks: List<u8>,
 ) {
   schema = boxes(3).schema([Preset { record: "node", name: "p", selection: "next(*,-a)" }])
-  text = picks.map(pick => tokens[Int(pick) % tokens.size]).join("")
+  text = picks.map(n => tokens[Int(n) % tokens.size]).join("")
   mask = schema.parse(text) catch e {
     expect e.offset <= text.size and e.column == text[..e.offset].char_count() + 1
     return
