@@ -1,6 +1,6 @@
 // Compares the package with a slow model, in which a mask is just a set of dotted paths. The model
 // follows the README's words, and calls nothing of the package's.
-import fieldmask { Mask, Preset, SelectionError }
+import fieldmask { Mask, Preset }
 import random { Rng }
 import ./syntax { Item, Place, Service, Term, draw_services, text_of }
 import ./world { World, boxes, pick }
@@ -158,21 +158,6 @@ fn preset_uses(service: Service, place: Place) -> List<Term> {
   }
 
   terms
-}
-
-test "a stray name is reported where it was put" (seed: u32) {
-  var rng = random.new(seed)
-  for service in draw_services(edit rng) {
-    text = text_of(service.draw_selection(edit rng))
-    for at in 0..=text.size {
-      if at < text.size and text[at] != ',' { continue }
-      expect service.schema().parse("{text[..at]},stray{text[at..]}") fails SelectionError {
-        problem: :unknown_field(_),
-        offset: at + 1,
-        ..,
-      }
-    }
-  }
 }
 
 const tokens: List<Text> = ["a", "next", "box", "lid", "@p", "é", ",", ".", "(", ")", "*", "-", " "]

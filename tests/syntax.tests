@@ -28,11 +28,11 @@ pub data Definition { record: Text, name: Text, items: List<Item> }
 // All that a service declares.
 pub data Service { world: World, presets: List<Definition> = [] }
 
-pub fn Service.schema(self) -> Schema {
-  declared =
-    @presets.map(it => Preset { record: it.record, name: it.name, selection: text_of(it.items) })
-  @world.schema(declared)
+pub fn Service.declared(self) -> List<Preset> {
+  @presets.map(it => Preset { record: it.record, name: it.name, selection: text_of(it.items) })
 }
+
+pub fn Service.schema(self) -> Schema { @world.schema(@declared()) }
 
 pub fn Service.preset(self, record: Str, name: Str) -> read Definition {
   @presets.first_where(it => it.record == record and it.name == name) else panic("it was drawn")
