@@ -1,15 +1,22 @@
 // A service's record types, checked and linked to each other.
+part layout_rules
+
 import ./declaration { RecordType, SchemaError, highest_max_depth, is_name }
 import ./problem { Member }
 
 pub type RecordId = index of Layout.records
 
 pub type Layout {
-  records: List<Record>,
+  pub readonly records: List<Record>,
   ids: Map<Text, RecordId>,
   signature: Text,
   pub readonly root: Scope,
 }
+  claim Int(@root.record) < @records.size and @root.levels >= 1
+  claim every _, id in @ids { Int(id) < @records.size }
+  claim every record in @records { is_linked(record, @records.size) }
+  claim has_true_depths(@records, only_defaults: false)
+  claim has_true_depths(@records, only_defaults: true)
 
 // Layouts are compared each time that two masks are. Comparing one text is far quicker than
 // walking every field of a large schema.
@@ -30,38 +37,88 @@ pub data Field {
 }
 
 // A position inside a record. `levels` is how many more names the depth limit allows from there.
-pub data Scope { record: RecordId, levels: Int }
+pub data Scope { record: RecordId, levels: Levels }
+
+pub type Levels = Int where 0 <= it <= highest_max_depth
 
 pub fn Layout.new(types: [RecordType], root: Str, max_depth: Int) -> Layout fails SchemaError {
+  claim if succeeds { result.is_declared_by(types, root, max_depth) }
+
   if not 1 <= max_depth <= highest_max_depth { fail :max_depth_out_of_range(max_depth) }
 
-  var ids = Map<Text, RecordId>()
-  for at, declared in types {
-    if ids.has(declared.name) { fail :duplicate_type(declared.name) }
-    ids[declared.name] = RecordId(at)
-  }
-
+  ids = ids_of(types)
   root_id = ids.get(root) else fail :unknown_type(root)
-  var records = types.map(declared => link(declared, ids))
-  depths = least_depths(records, _ => true)
-  default_depths = least_depths(records, field => field.is_default)
+  var records = link_all(types, ids)
+  depths = least_depths(records, only_defaults: false)
+  default_depths = least_depths(records, only_defaults: true)
   if default_depths[Int(root_id)] > max_depth { fail :empty_defaults(root) }
 
-  for edit record in records {
-    for edit field in record.fields {
-      inner = field.record else continue
-      field.depth = 1 + depths[Int(inner)]
-      field.default_depth = 1 + default_depths[Int(inner)]
+  spec linked = records
+  for at, edit record in records {
+    invariant records.size == linked.size
+    invariant every i in 0..records.size {
+      if i < at {
+        has_depths_from(records[i], linked[i], depths, default_depths)
+      } else {
+        identical(records[i], linked[i])
+      }
     }
+
+    record.set_depths(depths, default_depths)
   }
+
+  proof set_depths_are_true(records, linked, depths, default_depths, false)
+  proof set_depths_are_true(records, linked, depths, default_depths, true)
 
   signature = signature_of(records)
   Layout { records, ids, signature, root: Scope { record: root_id, levels: max_depth } }
 }
 
-fn link(declared: RecordType, ids: Map<Text, RecordId>) -> Record fails SchemaError {
+fn ids_of(types: [RecordType]) -> Map<Text, RecordId> fails SchemaError {
+  claim if succeeds { finds_types(result, types) }
+
+  var ids = Map<Text, RecordId>()
+  for at, declared in types {
+    invariant ids.size == at and finds_types(ids, types[..at])
+
+    if ids.has(declared.name) { fail :duplicate_type(declared.name) }
+    ids[declared.name] = RecordId(at)
+  }
+
+  ids
+}
+
+fn link_all(types: [RecordType], ids: Map<Text, RecordId>) -> List<Record> fails SchemaError {
+  proved require finds_types(ids, types)
+  claim if succeeds {
+    result.size == types.size and every at, record in result {
+      is_linked(record, types.size) and is_declared_as(record, types[at], types)
+    }
+  }
+
+  var records = List<Record>()
+  for declared in types { records.push(link(declared, ids, proof_only(types))) }
+  records
+}
+
+fn link(
+  declared: RecordType,
+  ids: Map<Text, RecordId>,
+  types: ProofOnly<List<RecordType>>,
+) -> Record fails SchemaError {
+  proved require finds_types(ids, types)
+  claim if succeeds {
+    is_linked(result, types.size) and is_declared_as(result, declared, types)
+  }
+
   var record = Record { name: declared.name, fields: [], positions: Map() }
   for at, field in declared.fields {
+    invariant record.fields.size == at and is_linked(record, types.size)
+    invariant every i, linked in record.fields {
+      is_field_declared_as(linked, declared.fields[i], types)
+        and linked.is_default == (declared.defaults is none and linked.record is none)
+    }
+
     member = Member { record: declared.name, name: field.name }
     if not is_name(field.name) { fail :invalid_name(member) }
     if record.positions.has(field.name) { fail :duplicate_name(member) }
@@ -73,7 +130,14 @@ fn link(declared: RecordType, ids: Map<Text, RecordId>) -> Record fails SchemaEr
     record.fields.push(Field { name: field.name, record: inner, is_default })
   }
 
-  for name in (declared.defaults else []) {
+  defaults = declared.defaults else return record
+  for done, name in defaults {
+    invariant record.fields.size == declared.fields.size and is_linked(record, types.size)
+    invariant every i, linked in record.fields {
+      is_field_declared_as(linked, declared.fields[i], types)
+        and linked.is_default == defaults[..done].has(linked.name)
+    }
+
     at = record.positions.get(name)
       else fail :unknown_default(Member { record: declared.name, name })
 
@@ -83,26 +147,52 @@ fn link(declared: RecordType, ids: Map<Text, RecordId>) -> Record fails SchemaEr
   record
 }
 
-// Returns, for each record, the fewest names in a path to a plain field through fields that
-// `follows` accepts. A record that has no such path is refused, since a client who named it would
+// Returns, for each record, the fewest names in a path to a plain field, through any fields or just
+// the defaults. A record that has no such path is refused, since a client who named it would
 // silently get nothing.
-fn least_depths(records: [Record], follows: fn(Field) -> Bool) -> List<Int> fails SchemaError {
+fn least_depths(records: [Record], only_defaults: Bool) -> List<Int> fails SchemaError {
+  proved require every record in records { is_linked(record, records.size) }
+  claim if succeeds { are_least_depths(result, records, only_defaults) }
+
   var depths = List<Int?>.filled(records.size, none)
-  for depth in 1..=records.size {
-    reached = List.filled_by(records.size, at => at).filter(at => {
-      depths[at] is none and records[at].fields.any(field => {
-        follows(field) and (field.record is not some(inner) or depths[Int(inner)] is not none)
-      })
+  for depth in 1..records.size + 1 {
+    invariant are_least_below(depths, depth, records, only_defaults)
+
+    next = List.filled_by(records.size, at => {
+      is_reached = depths[at] is none
+        and records[at].fields.any(field => leads_to_known(field, depths, only_defaults))
+      if is_reached { some(depth) } else { depths[at] }
     })
 
-    if reached.is_empty() { break }
-    for at in reached { depths[at] = depth }
+    if next == depths { break }
+    proof search_goes_on(depths, next, depth, records, only_defaults)
+    depths = next
   }
 
-  List.filled_by(
-    records.size,
-    at => depths[at] else fail SchemaError.empty_defaults(records[at].name),
-  )
+  if depths.find_where(depth => depth is none) is some(at) {
+    fail :empty_defaults(records[at].name)
+  }
+
+  depths.map(depth => depth else never)
+}
+
+fn leads_to_known(field: Field, depths: [Int?], only_defaults: Bool) -> Bool {
+  (field.is_default or not only_defaults)
+    and (field.record is not some(inner) or depths[Int(inner)] is not none)
+}
+
+fn Record.set_depths(edit self, depths: [Int], default_depths: [Int]) {
+  proved require is_linked(self, depths.size) and default_depths.size == depths.size
+  proved require every depth in depths + default_depths { 1 <= depth <= depths.size }
+  claim has_depths_from(self, old self, depths, default_depths)
+
+  for edit field in @fields {
+    (field.depth, field.default_depth) = if field.record is some(inner) {
+      (1 + depths[Int(inner)], 1 + default_depths[Int(inner)])
+    } else {
+      (1, 1)
+    }
+  }
 }
 
 // Spells out all that was declared. A field's name can't hold the punctuation that's used here. A
@@ -139,6 +229,7 @@ pub fn Layout.slot(self, scope: Scope, at: Size) -> Size? {
 }
 
 // Returns the scope inside one of this scope's fields, or none if that's a plain field.
+// Past the depth limit, no levels are left.
 pub fn Scope.inside(self, field: Field) -> Scope? {
-  Scope { record: try field.record, levels: @levels - 1 }
+  Scope { record: try field.record, levels: max(@levels - 1, 0) }
 }

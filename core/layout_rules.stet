@@ -1,0 +1,198 @@
+// The terms in which a layout's claims are written. None of this is compiled.
+part of layout
+
+// Whether the layout has the types, fields and defaults that were declared, and no others.
+pub spec fn Layout.is_declared_by(self, types: [RecordType], root: Str, max_depth: Int) -> Bool {
+  @records.size == types.size
+    and @records[Int(@root.record)].name == root
+    and @root.levels == max_depth
+    and every at, record in @records { is_declared_as(record, types[at], types) }
+}
+
+spec fn is_declared_as(record: Record, declared: RecordType, types: [RecordType]) -> Bool {
+  record.name == declared.name
+    and record.fields.size == declared.fields.size
+    and every at, field in record.fields {
+      is_field_declared_as(field, declared.fields[at], types)
+        and field.is_default
+          == if declared.defaults is some(names) {
+            names.has(field.name)
+          } else {
+            field.record is none
+          }
+    }
+}
+
+spec fn is_field_declared_as(
+  field: Field,
+  declared: declaration.Field,
+  types: [RecordType],
+) -> Bool {
+  field.name == declared.name
+    and if field.record is some(id) {
+      Int(id) < types.size and declared.record == some(types[Int(id)].name)
+    } else {
+      declared.record is none
+    }
+}
+
+spec fn finds_types(ids: Map<Text, RecordId>, types: [RecordType]) -> Bool {
+  ids.size == types.size and every at, entry in ids.entry_list() {
+    entry.key == types[at].name and Int(entry.value) == at
+  }
+}
+
+// Whether a record's fields can each be found by name, and refer only to types that exist.
+pub spec fn is_linked(record: Record, type_count: Int) -> Bool {
+  record.positions.size == record.fields.size
+    and (every at, entry in record.positions.entry_list() {
+      entry.key == record.fields[at].name and entry.value == at
+    })
+    and every field in record.fields {
+      is_name(field.name) and (field.record is not some(id) or Int(id) < type_count)
+    }
+}
+
+pub spec fn Field.least_depth(self, only_defaults: Bool) -> Int {
+  if only_defaults { @default_depth } else { @depth }
+}
+
+spec fn is_followed(field: Field, only_defaults: Bool) -> Bool {
+  field.is_default or not only_defaults
+}
+
+// Whether each field is one deeper than the shallowest field inside it.
+pub spec fn has_true_depths(records: [Record], only_defaults: Bool) -> Bool {
+  every record in records {
+    every field in record.fields { has_true_depth(field, records, only_defaults) }
+  }
+}
+
+pub spec fn has_true_depth(field: Field, records: [Record], only_defaults: Bool) -> Bool {
+  depth = field.least_depth(only_defaults)
+  id = field.record else return depth == 1
+  depth > 1
+    and Int(id) < records.size
+    and (every inner in records[Int(id)].fields {
+      if is_followed(inner, only_defaults) { depth <= 1 + inner.least_depth(only_defaults) }
+    })
+    and any inner in records[Int(id)].fields {
+      is_followed(inner, only_defaults) and depth == 1 + inner.least_depth(only_defaults)
+    }
+}
+
+// A field's depth, given the depths of the records.
+spec fn depth_by(field: Field, depths: [Int]) -> Int {
+  if field.record is some(id) and Int(id) < depths.size { 1 + depths[Int(id)] } else { 1 }
+}
+
+spec fn are_least_depths(depths: [Int], records: [Record], only_defaults: Bool) -> Bool {
+  depths.size == records.size and every at, depth in depths {
+    1 <= depth <= records.size
+      and (every field in records[at].fields {
+        if is_followed(field, only_defaults) { depth <= depth_by(field, depths) }
+      })
+      and any field in records[at].fields {
+        is_followed(field, only_defaults) and depth == depth_by(field, depths)
+      }
+  }
+}
+
+spec fn known_depth(field: Field, depths: [Int?]) -> Int? {
+  id = field.record else return 1
+  if Int(id) < depths.size and depths[Int(id)] is some(depth) { 1 + depth } else { none }
+}
+
+// Whether the search has found just the depths that are less than `limit`.
+spec fn are_least_below(
+  depths: [Int?],
+  limit: Int,
+  records: [Record],
+  only_defaults: Bool,
+) -> Bool {
+  depths.size == records.size and every at, found in depths {
+    if found is some(depth) {
+      1 <= depth < limit
+        and (every field in records[at].fields {
+          if is_followed(field, only_defaults) and known_depth(field, depths) is some(other) {
+            depth <= other
+          }
+        })
+        and any field in records[at].fields {
+          is_followed(field, only_defaults) and known_depth(field, depths) == some(depth)
+        }
+    } else {
+      every field in records[at].fields {
+        if is_followed(field, only_defaults) and known_depth(field, depths) is some(other) {
+          limit <= other
+        }
+      }
+    }
+  }
+}
+
+proof fn search_goes_on(
+  depths: [Int?],
+  next: [Int?],
+  depth: Int,
+  records: [Record],
+  only_defaults: Bool,
+) {
+  require depth >= 1,
+    are_least_below(depths, depth, records, only_defaults),
+    next.size == depths.size
+  require every at, found in next {
+    found
+      == if depths[at] is none and any field in records[at].fields {
+        is_followed(field, only_defaults) and known_depth(field, depths) is not none
+      } {
+        some(depth)
+      } else {
+        depths[at]
+      }
+  }
+
+  claim are_least_below(next, depth + 1, records, only_defaults)
+
+  prove every field: Field {
+    if known_depth(field, depths) is some(known) {
+      known <= depth and known_depth(field, next) == some(known)
+    } else {
+      known_depth(field, next) is not some(known) or known == depth + 1
+    }
+  }
+}
+
+spec fn has_depths_from(
+  record: Record,
+  linked: Record,
+  depths: [Int],
+  default_depths: [Int],
+) -> Bool {
+  record.name == linked.name
+    and identical(record.positions, linked.positions)
+    and record.fields.size == linked.fields.size
+    and every at, field in record.fields {
+      field.name == linked.fields[at].name
+        and field.record == linked.fields[at].record
+        and field.is_default == linked.fields[at].is_default
+        and field.depth == depth_by(field, depths)
+        and field.default_depth == depth_by(field, default_depths)
+    }
+}
+
+proof fn set_depths_are_true(
+  records: [Record],
+  linked: [Record],
+  depths: [Int],
+  default_depths: [Int],
+  only_defaults: Bool,
+) {
+  require records.size == linked.size, every record in linked { is_linked(record, linked.size) }
+  require are_least_depths(depths, linked, false), are_least_depths(default_depths, linked, true)
+  require every at, record in records {
+    has_depths_from(record, linked[at], depths, default_depths)
+  }
+
+  claim has_true_depths(records, only_defaults)
+}
