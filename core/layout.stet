@@ -1,5 +1,5 @@
 // A service's record types, checked and linked to each other.
-part layout_rules
+part layout_rules, signature_proofs
 
 import ./declaration { RecordType, SchemaError, highest_max_depth, is_name }
 import ./problem { Member }
@@ -17,11 +17,16 @@ pub type Layout {
   claim every record in @records { is_linked(record, @records.size) }
   claim has_true_depths(@records, only_defaults: false)
   claim has_true_depths(@records, only_defaults: true)
+  claim @signature == spelling(@records)
 
 // Layouts are compared each time that two masks are. Comparing one text is far quicker than
 // walking every field of a large schema.
 Layout is Equal {
-  fn equals(self, other: Layout) -> Bool { @root == other.root and @signature == other.signature }
+  fn equals(self, other: Layout) -> Bool {
+    claim result == @is_same_as(other) by { signature_is_enough(self, other) }
+
+    @root == other.root and @signature == other.signature
+  }
 }
 
 pub data Record { name: Text, fields: List<Field>, positions: Map<Text, Size> }
@@ -198,10 +203,17 @@ fn Record.set_depths(edit self, depths: [Int], default_depths: [Int]) {
 // Spells out all that was declared. A field's name can't hold the punctuation that's used here. A
 // type's name can, so its size comes first.
 fn signature_of(records: [Record]) -> Text {
+  claim result == spelling(records)
+
   var out = ""
-  for record in records {
+  for done, record in records {
+    invariant out == spelling(records[..done])
+
     out.add("({record.name.size} {record.name}")
-    for field in record.fields {
+    spec start = out
+    for at, field in record.fields {
+      invariant out == start + fields_spelling(record.fields[..at])
+
       out.add(",{field.name}")
       if field.record is some(inner) { out.add(".{Int(inner)}") }
       if field.is_default { out.push('*') }

@@ -9,6 +9,13 @@ pub spec fn Layout.is_declared_by(self, types: [RecordType], root: Str, max_dept
     and every at, record in @records { is_declared_as(record, types[at], types) }
 }
 
+// Whether two layouts have the same types, fields, root and depth limit.
+pub spec fn Layout.is_same_as(self, other: Layout) -> Bool {
+  @root == other.root and @records.size == other.records.size and every at, record in @records {
+    record.name == other.records[at].name and record.fields == other.records[at].fields
+  }
+}
+
 spec fn is_declared_as(record: Record, declared: RecordType, types: [RecordType]) -> Bool {
   record.name == declared.name
     and record.fields.size == declared.fields.size

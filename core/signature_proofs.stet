@@ -1,0 +1,234 @@
+// Shows that a signature can be read in only one way, so layouts that compare equal are the same.
+part of layout
+
+// What `signature_of` writes, part by part.
+spec fn spelling(records: [Record]) -> [u8] { records.flat_map(record => record_spelling(record)) }
+
+spec fn record_spelling(record: Record) -> [u8] {
+  ['('] + signed_decimal(record.name.size) + [' '] + record.name + fields_spelling(record.fields)
+}
+
+spec fn fields_spelling(fields: [Field]) -> [u8] { fields.flat_map(field => field_spelling(field)) }
+
+spec fn field_spelling(field: Field) -> [u8] {
+  [','] + field.name + link_spelling(field) + default_spelling(field)
+}
+
+spec fn link_spelling(field: Field) -> [u8] {
+  if field.record is some(id) { ['.'] + signed_decimal(Int(id)) } else { [] }
+}
+
+spec fn default_spelling(field: Field) -> [u8] {
+  if field.is_default { ['*'] } else { [] }
+}
+
+spec fn is_word(text: [u8]) -> Bool {
+  every byte in text { not declaration.name_enders.has(byte) }
+}
+
+spec fn ends_word(rest: [u8]) -> Bool { rest.is_empty() or declaration.name_enders.has(rest[0]) }
+
+spec fn ends_record(rest: [u8]) -> Bool { rest.is_empty() or rest[0] == '(' }
+
+spec fn ends_field(rest: [u8]) -> Bool { ends_record(rest) or rest[0] == ',' }
+
+spec fn is_same_field(a: Field, b: Field) -> Bool {
+  a.name == b.name and a.record == b.record and a.is_default == b.is_default
+}
+
+spec fn are_same_fields(a: [Field], b: [Field]) -> Bool {
+  a.size == b.size and every at, field in a { is_same_field(field, b[at]) }
+}
+
+spec fn are_same_records(a: [Record], b: [Record]) -> Bool {
+  a.size == b.size and every at, record in a {
+    record.name == b[at].name and are_same_fields(record.fields, b[at].fields)
+  }
+}
+
+spec fn has_words(fields: [Field]) -> Bool {
+  every field in fields { is_word(field.name) }
+}
+
+proof fn same_start(a: [u8], after_a: [u8], b: [u8], after_b: [u8]) {
+  require a + after_a == b + after_b, a.size == b.size
+  claim a == b and after_a == after_b
+}
+
+// Each lemma named `one_…` says that if two equal texts start with that part, then the parts are
+// the same, and so is what follows them.
+proof fn one_word(a: [u8], after_a: [u8], b: [u8], after_b: [u8]) {
+  require a + after_a == b + after_b, is_word(a), is_word(b), ends_word(after_a), ends_word(after_b)
+  claim a == b and after_a == after_b
+
+  if a.size < b.size { prove (a + after_a)[a.size] == b[a.size] }
+  if b.size < a.size { prove (b + after_b)[b.size] == a[b.size] }
+  same_start(a, after_a, b, after_b)
+}
+
+proof fn number_is_word(n: Int) { claim is_word(signed_decimal(n)) }
+
+proof fn one_number(a: Int, after_a: [u8], b: Int, after_b: [u8]) {
+  require signed_decimal(a) + after_a == signed_decimal(b) + after_b,
+    ends_word(after_a),
+    ends_word(after_b)
+  claim a == b and after_a == after_b
+
+  number_is_word(a)
+  number_is_word(b)
+  one_word(signed_decimal(a), after_a, signed_decimal(b), after_b)
+}
+
+proof fn one_field(a: Field, after_a: [u8], b: Field, after_b: [u8]) {
+  require field_spelling(a) + after_a == field_spelling(b) + after_b
+  require is_word(a.name), is_word(b.name), ends_field(after_a), ends_field(after_b)
+  claim is_same_field(a, b) and after_a == after_b
+
+  spec tail_a = default_spelling(a) + after_a
+  spec tail_b = default_spelling(b) + after_b
+  same_start(
+    [','],
+    a.name + (link_spelling(a) + tail_a),
+    [','],
+    b.name + (link_spelling(b) + tail_b),
+  )
+  one_word(a.name, link_spelling(a) + tail_a, b.name, link_spelling(b) + tail_b)
+  prove (a.record is none) == (b.record is none)
+  if a.record is some(x) and b.record is some(y) {
+    same_start(['.'], signed_decimal(Int(x)) + tail_a, ['.'], signed_decimal(Int(y)) + tail_b)
+    one_number(Int(x), tail_a, Int(y), tail_b)
+  }
+
+  prove tail_a == tail_b
+}
+
+proof fn fields_start(fields: [Field], after: [u8]) {
+  require ends_record(after)
+  claim ends_field(fields_spelling(fields) + after)
+  claim ends_record(fields_spelling(fields) + after) == fields.is_empty()
+  claim if not fields.is_empty() {
+    fields_spelling(fields) == field_spelling(fields[0]) + fields_spelling(fields[1..])
+  }
+
+  if not fields.is_empty() {
+    prove fields_spelling(fields) == field_spelling(fields[0]) + fields_spelling(fields[1..])
+  }
+}
+
+proof fn one_field_list(a: [Field], after_a: [u8], b: [Field], after_b: [u8]) {
+  require fields_spelling(a) + after_a == fields_spelling(b) + after_b
+  require has_words(a), has_words(b), ends_record(after_a), ends_record(after_b)
+  claim are_same_fields(a, b) and after_a == after_b
+
+  fields_start(a, after_a)
+  fields_start(b, after_b)
+  if not a.is_empty() {
+    fields_start(a[1..], after_a)
+    fields_start(b[1..], after_b)
+    one_field(a[0], fields_spelling(a[1..]) + after_a, b[0], fields_spelling(b[1..]) + after_b)
+    one_field_list(a[1..], after_a, b[1..], after_b)
+  }
+}
+
+proof fn one_record(a: Record, after_a: [u8], b: Record, after_b: [u8]) {
+  require record_spelling(a) + after_a == record_spelling(b) + after_b
+  require has_words(a.fields), has_words(b.fields), ends_record(after_a), ends_record(after_b)
+  claim a.name == b.name and are_same_fields(a.fields, b.fields) and after_a == after_b
+
+  spec tail_a = fields_spelling(a.fields) + after_a
+  spec tail_b = fields_spelling(b.fields) + after_b
+  same_start(
+    ['('],
+    signed_decimal(a.name.size) + ([' '] + (a.name + tail_a)),
+    ['('],
+    signed_decimal(b.name.size) + ([' '] + (b.name + tail_b)),
+  )
+  one_number(a.name.size, [' '] + (a.name + tail_a), b.name.size, [' '] + (b.name + tail_b))
+  same_start([' '], a.name + tail_a, [' '], b.name + tail_b)
+  same_start(a.name, tail_a, b.name, tail_b)
+  one_field_list(a.fields, after_a, b.fields, after_b)
+}
+
+proof fn records_start(records: [Record]) {
+  claim ends_record(spelling(records)) and spelling(records).is_empty() == records.is_empty()
+  claim if not records.is_empty() {
+    spelling(records) == record_spelling(records[0]) + spelling(records[1..])
+  }
+
+  if not records.is_empty() {
+    prove spelling(records) == record_spelling(records[0]) + spelling(records[1..])
+  }
+}
+
+proof fn one_record_list(a: [Record], b: [Record]) {
+  require spelling(a) == spelling(b)
+  require every record in a { has_words(record.fields) },
+    every record in b { has_words(record.fields) }
+  claim are_same_records(a, b)
+
+  records_start(a)
+  records_start(b)
+  if not a.is_empty() {
+    records_start(a[1..])
+    records_start(b[1..])
+    one_record(a[0], spelling(a[1..]), b[0], spelling(b[1..]))
+    one_record_list(a[1..], b[1..])
+  }
+}
+
+// Depths aren't in the signature, since the links settle them.
+proof fn no_deeper(a: [Record], b: [Record], id: Int, at: Int, only_defaults: Bool) {
+  require are_same_records(a, b),
+    has_true_depths(a, only_defaults),
+    has_true_depths(b, only_defaults)
+  require 0 <= id < a.size, 0 <= at < a[id].fields.size
+  decreases b[id].fields[at].least_depth(only_defaults)
+  claim a[id].fields[at].least_depth(only_defaults) <= b[id].fields[at].least_depth(only_defaults)
+
+  spec field = b[id].fields[at]
+  prove has_true_depth(field, b, only_defaults)
+    and has_true_depth(a[id].fields[at], a, only_defaults)
+  if field.record is some(inner)
+      and b[Int(inner)].fields.find_where(
+        it => is_followed(it, only_defaults)
+          and field.least_depth(only_defaults) == 1 + it.least_depth(only_defaults)
+      ) is some(next) {
+    no_deeper(a, b, Int(inner), next, only_defaults)
+  }
+}
+
+proof fn same_record(a: Layout, b: Layout, id: Int) {
+  require are_same_records(a.records, b.records), 0 <= id < a.records.size
+  claim a.records[id].fields == b.records[id].fields
+
+  prove every at in 0..a.records[id].fields.size {
+    a.records[id].fields[at] == b.records[id].fields[at]
+  } by {
+    no_deeper(a.records, b.records, id, at, false)
+    no_deeper(a.records, b.records, id, at, true)
+    no_deeper(b.records, a.records, id, at, false)
+    no_deeper(b.records, a.records, id, at, true)
+  }
+}
+
+proof fn same_spelling(a: [Record], b: [Record]) {
+  require a.size == b.size,
+    every at, record in a { record.name == b[at].name and record.fields == b[at].fields }
+  claim spelling(a) == spelling(b)
+
+  records_start(a)
+  records_start(b)
+  if not a.is_empty() { same_spelling(a[1..], b[1..]) }
+}
+
+proof fn signature_is_enough(a: Layout, b: Layout) {
+  claim (a.root == b.root and a.signature == b.signature) == a.is_same_as(b)
+
+  if a.is_same_as(b) { same_spelling(a.records, b.records) }
+  if a.signature == b.signature {
+    one_record_list(a.records, b.records)
+    prove every id in 0..a.records.size { a.records[id].fields == b.records[id].fields } by {
+      same_record(a, b, id)
+    }
+  }
+}
