@@ -7,6 +7,7 @@ import ./core/declaration
 import ./core/layout { Layout }
 import ./core/parser { Presets }
 import ./core/selection { Selection }
+import ./core/paths { same_layouts_have_same_shape, shape_of }
 import ./core/printer
 import ./core/problem
 import ./core/tree { Operation, Shape, Tree, combine, fits, is_combination, is_subset, is_within }
@@ -64,6 +65,8 @@ pub fn Schema.parse(self, text: Str) -> Mask fails SelectionError {
 
 // A set of a schema's fields. Masks that have the same fields are `==`.
 pub type Mask { layout: Frozen<Layout>, tree: Tree }
+  // Every mask fits its schema, however it was made.
+  claim fits(@tree, shape_of(@layout, @layout.root))
 
 Mask is Equal
 
@@ -133,5 +136,6 @@ pub fn Mask.is_subset_of(self, other: Mask) -> Bool fails DifferentSchemas {
 
 fn Mask.combined(self, operation: Operation, other: Mask) -> Mask fails DifferentSchemas {
   if @layout != other.layout { fail DifferentSchemas {} }
+  proof same_layouts_have_same_shape(@layout, other.layout, @layout.root)
   Mask { layout: @layout, tree: combine(operation, @tree, other.tree) }
 }

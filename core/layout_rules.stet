@@ -1,6 +1,22 @@
 // The terms in which a layout's claims are written. None of this is compiled.
 part of layout
 
+pub spec fn Layout.has(self, scope: Scope) -> Bool { Int(scope.record) < @records.size }
+
+pub spec fn Layout.fields_in(self, scope: Scope) -> [Field] {
+  claim every field in result {
+    field.depth >= 1 and has_true_depth(field, @records, only_defaults: false)
+  }
+
+  if @has(scope) { @records[Int(scope.record)].fields } else { [] }
+}
+
+// How many of the fields before this position have a child in a Tree.
+pub spec fn Layout.slots_before(self, scope: Scope, at: Int) -> Int {
+  fields = @fields_in(scope)
+  if 0 <= at <= fields.size { fields[..at].count(field => scope.has_room_for(field)) } else { 0 }
+}
+
 // Whether the layout has the types, fields and defaults that were declared, and no others.
 pub spec fn Layout.is_declared_by(self, types: [RecordType], root: Str, max_depth: Int) -> Bool {
   @records.size == types.size

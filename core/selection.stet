@@ -1,6 +1,7 @@
 // What a selection names, before defaults and the depth limit are applied.
 import ./layout { Layout, Scope }
-import ./tree { Tree, combine }
+import ./paths { fit_fields, shape_of }
+import ./tree { Tree, combine, fits }
 
 // Exclusions are kept apart until the end, so it can't matter where they were written.
 pub data Selection { included: Picks = Picks {}, excluded: Picks = Picks {} }
@@ -35,6 +36,8 @@ pub fn Selection.cut(self, levels: Int) -> Selection {
 
 // Returns the fields that this selects from the layout's root.
 pub fn Selection.resolve(self, layout: Layout) -> Tree {
+  claim fits(result, shape_of(layout, layout.root))
+
   included = @included.to_include(layout, layout.root)
   combine(:difference, included, @excluded.to_exclude(layout, layout.root))
 }
@@ -65,12 +68,17 @@ const no_picks = Picks {}
 // Returns the fields that these picks include. `inherited` is what the enclosing record's extent
 // asks of this one.
 fn Picks.to_include(self, layout: Layout, scope: Scope, inherited: Extent = :unnamed) -> Tree {
+  proved require layout.has(scope)
+  claim fits(result, shape_of(layout, scope))
+
   // A record that's wanted, with nothing chosen inside it, gets its defaults.
   extent = wider(@extent, if @fields.is_empty() { :defaults } else { inherited })
   if extent is :everything { return :everything }
 
   var children = List<Tree>()
   for at, field in layout.record(scope).fields {
+    invariant fit_fields(children, layout, scope, at)
+
     if not scope.has_room_for(field) { continue }
 
     is_covered = extent is :each_field or (extent is :defaults and field.is_default)
@@ -91,11 +99,16 @@ fn Picks.to_include(self, layout: Layout, scope: Scope, inherited: Extent = :unn
 
 // Returns the fields that these picks exclude. Whatever they name goes whole, defaults or not.
 fn Picks.to_exclude(self, layout: Layout, scope: Scope) -> Tree {
+  proved require layout.has(scope)
+  claim fits(result, shape_of(layout, scope))
+
   if @extent is not :unnamed { return :everything }
   if @fields.is_empty() { return :nothing }
 
   var children = List<Tree>()
   for at, field in layout.record(scope).fields {
+    invariant fit_fields(children, layout, scope, at)
+
     if not scope.has_room_for(field) { continue }
 
     if @fields.get(at) is some(inner) {
