@@ -7,7 +7,7 @@ import ./core/declaration
 import ./core/layout { Layout }
 import ./core/parser { Presets }
 import ./core/selection { Selection }
-import ./core/paths { same_layouts_have_same_shape, shape_of }
+import ./core/paths { FieldPath, shape_of }
 import ./core/printer
 import ./core/problem
 import ./core/tree { Operation, Shape, Tree, combine, fits, is_combination, is_subset, is_within }
@@ -68,6 +68,16 @@ pub type Mask { layout: Frozen<Layout>, tree: Tree }
   // Every mask fits its schema, however it was made.
   claim fits(@tree, shape_of(@layout, @layout.root))
 
+// The claims below are about paths of the mask's schema, in these terms. `wants` claims to give the
+// same answer as `has`.
+spec fn Mask.has(self, path: FieldPath) -> Bool {
+  paths.contains(@tree, path.steps, @layout, @layout.root)
+}
+
+spec fn Mask.is_plain(self, path: FieldPath) -> Bool {
+  paths.is_plain_path(path.steps, @layout, @layout.root)
+}
+
 Mask is Equal
 
 Mask is Shown {
@@ -99,6 +109,12 @@ pub fn Mask.intersect(self, other: Mask) -> Mask fails DifferentSchemas {
     is_combination(result.tree, :intersection, @tree, other.tree)
   }
 
+  claim if succeeds {
+    result.layout.is_same_as(@layout) and every path: FieldPath {
+      if @is_plain(path) { result.has(path) == (@has(path) and other.has(path)) }
+    }
+  }
+
   @combined(:intersection, other)
 }
 
@@ -107,6 +123,11 @@ pub fn Mask.intersect(self, other: Mask) -> Mask fails DifferentSchemas {
 pub fn Mask.union(self, other: Mask) -> Mask fails DifferentSchemas {
   claim fails == (@layout != other.layout)
   claim if succeeds { is_combination(result.tree, :union, @tree, other.tree) }
+  claim if succeeds {
+    result.layout.is_same_as(@layout) and every path: FieldPath {
+      if @is_plain(path) { result.has(path) == (@has(path) or other.has(path)) }
+    }
+  }
 
   @combined(:union, other)
 }
@@ -115,6 +136,11 @@ pub fn Mask.union(self, other: Mask) -> Mask fails DifferentSchemas {
 pub fn Mask.without(self, other: Mask) -> Mask fails DifferentSchemas {
   claim fails == (@layout != other.layout)
   claim if succeeds { is_combination(result.tree, :difference, @tree, other.tree) }
+  claim if succeeds {
+    result.layout.is_same_as(@layout) and every path: FieldPath {
+      if @is_plain(path) { result.has(path) == (@has(path) and not other.has(path)) }
+    }
+  }
 
   @combined(:difference, other)
 }
@@ -130,12 +156,48 @@ pub fn Mask.is_subset_of(self, other: Mask) -> Bool fails DifferentSchemas {
     }
   }
 
+  claim if succeeds {
+    result == every path: FieldPath {
+      if @is_plain(path) and @has(path) { other.has(path) }
+    }
+  }
+
   if @layout != other.layout { fail DifferentSchemas {} }
+  proof paths.same_layouts_agree(@layout, other.layout)
+  proof paths.within_by_paths(@tree, other.tree, @layout)
   is_subset(@tree, other.tree)
 }
 
 fn Mask.combined(self, operation: Operation, other: Mask) -> Mask fails DifferentSchemas {
+  claim fails == (@layout != other.layout)
+  claim if succeeds {
+    identical(result.layout, @layout) and is_combination(result.tree, operation, @tree, other.tree)
+  }
+
+  claim if succeeds {
+    every path: FieldPath {
+      if @is_plain(path) {
+        result.has(path) == tree.keeps(operation, @has(path), other.has(path))
+      }
+    }
+  }
+
   if @layout != other.layout { fail DifferentSchemas {} }
-  proof same_layouts_have_same_shape(@layout, other.layout, @layout.root)
-  Mask { layout: @layout, tree: combine(operation, @tree, other.tree) }
+  proof paths.same_layouts_agree(@layout, other.layout)
+  fields = combine(operation, @tree, other.tree)
+  proof paths.combination_by_paths(fields, operation, @tree, other.tree, @layout)
+  Mask { layout: @layout, tree: fields }
+}
+
+// Two masks of a schema are equal exactly when they have the same plain fields.
+pub proof fn same_fields_make_equal_masks(a: Mask, b: Mask) {
+  require a.layout == b.layout
+  claim (a == b) == every path: FieldPath {
+    if a.is_plain(path) { a.has(path) == b.has(path) }
+  }
+
+  paths.same_layouts_agree(a.layout, b.layout)
+  paths.within_by_paths(a.tree, b.tree, a.layout)
+  paths.within_by_paths(b.tree, a.tree, a.layout)
+  tree.same_fields_make_same_tree(a.tree, b.tree, shape_of(a.layout, a.layout.root))
 }

@@ -13,6 +13,7 @@ pub type Layout {
   pub readonly root: Scope,
 }
   claim Int(@root.record) < @records.size and @root.levels >= 1
+  claim any field in @records[Int(@root.record)].fields { field.depth <= @root.levels }
   claim every _, id in @ids { Int(id) < @records.size }
   claim every record in @records { is_linked(record, @records.size) }
   claim has_true_depths(@records, only_defaults: false)
@@ -74,6 +75,10 @@ pub fn Layout.new(types: [RecordType], root: Str, max_depth: Int) -> Layout fail
 
   proof set_depths_are_true(records, linked, depths, default_depths, false)
   proof set_depths_are_true(records, linked, depths, default_depths, true)
+
+  prove every at, field in records[Int(root_id)].fields { field.depth <= field.default_depth } by {
+    defaults_are_no_nearer(records, Int(root_id), at)
+  }
 
   signature = signature_of(records)
   Layout { records, ids, signature, root: Scope { record: root_id, levels: max_depth } }

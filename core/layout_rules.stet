@@ -13,6 +13,8 @@ pub spec fn Layout.fields_in(self, scope: Scope) -> [Field] {
 
 // How many of the fields before this position have a child in a Tree.
 pub spec fn Layout.slots_before(self, scope: Scope, at: Int) -> Int {
+  claim 0 <= result <= max(at, 0)
+
   fields = @fields_in(scope)
   if 0 <= at <= fields.size { fields[..at].count(field => scope.has_room_for(field)) } else { 0 }
 }
@@ -218,4 +220,22 @@ proof fn set_depths_are_true(
   }
 
   claim has_true_depths(records, only_defaults)
+}
+
+proof fn defaults_are_no_nearer(records: [Record], id: Int, at: Int) {
+  require has_true_depths(records, false), has_true_depths(records, true)
+  require 0 <= id < records.size, 0 <= at < records[id].fields.size
+
+  spec field = records[id].fields[at]
+
+  decreases field.default_depth
+
+  claim field.depth <= field.default_depth
+
+  prove has_true_depth(field, records, false) and has_true_depth(field, records, true)
+  if field.record is some(inner)
+      and records[Int(inner)].fields.find_where(it => field.default_depth == 1 + it.default_depth)
+        is some(next) {
+    defaults_are_no_nearer(records, Int(inner), next)
+  }
 }

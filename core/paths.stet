@@ -1,6 +1,53 @@
 // Says what a Tree means in terms of a layout's fields. None of this is compiled.
-import ./layout { Field, Layout, Scope }
-import ./tree { Shape, Tree, fits }
+part path_proofs
+
+import ./layout { Field, Layout, Scope, has_true_depth }
+import ./tree {
+  Operation, Route, Shape, Tree, child_of, different_trees_differ_in_a_field, fits, holds,
+  is_combination, is_within, keeps, leads_to_plain_field, path_where_they_differ,
+}
+
+// One name of a path: a field, and the position at which its type declares it.
+pub spec data Step { at: Size, field: Field }
+
+// A path of any length, such as `author.name`.
+pub spec data FieldPath { steps: List<Step> }
+
+// Whether each step is a field of the record before it. The path may go past the depth limit.
+pub spec fn is_path(path: [Step], layout: Layout, scope: Scope) -> Bool {
+  step = path.first() else return true
+  layout.fields_in(scope).get(step.at) == some(step.field)
+    and (path.size == 1 or step.field.record is not none)
+    and is_path(path[1..], layout, below(scope, step))
+}
+
+pub spec fn is_plain_path(path: [Step], layout: Layout, scope: Scope) -> Bool {
+  is_path(path, layout, scope) and path.size > 0 and path[path.size - 1].field.record is none
+}
+
+// Whether a tree has the plain field at this path, or some part of the record there.
+pub spec fn contains(tree: Tree, path: [Step], layout: Layout, scope: Scope) -> Bool {
+  step = path.first() else return tree is not :nothing
+  child = child_of(tree, layout.slots_before(scope, step.at))
+  scope.has_room_for(step.field) and contains(child, path[1..], layout, below(scope, step))
+}
+
+// The scope of the steps after this one. A plain field has none after it, so any scope will do.
+pub spec fn below(scope: Scope, step: Step) -> Scope { scope.inside(step.field) else scope }
+
+// Whether the depth limit leaves room for each field on a path.
+pub spec fn has_room(path: [Step], scope: Scope) -> Bool {
+  step = path.first() else return true
+  scope.has_room_for(step.field) and has_room(path[1..], below(scope, step))
+}
+
+// The children of a Tree that a path goes through.
+pub spec fn route_of(path: [Step], layout: Layout, scope: Scope) -> [Size] {
+  claim result.size == path.size
+
+  step = path.first() else return []
+  [Size(layout.slots_before(scope, step.at))] + route_of(path[1..], layout, below(scope, step))
+}
 
 // The shape of every tree at this scope. It has just the fields that the depth limit has room for.
 pub spec fn shape_of(layout: Layout, scope: Scope) -> Shape {
@@ -24,25 +71,4 @@ pub spec fn shapes_before(layout: Layout, scope: Scope, end: Int) -> [Shape] {
 pub spec fn fit_fields(children: [Tree], layout: Layout, scope: Scope, end: Int) -> Bool {
   shapes = shapes_before(layout, scope, end)
   children.size == shapes.size and every slot, child in children { fits(child, shapes[slot]) }
-}
-
-pub proof fn same_layouts_have_same_shape(a: Layout, b: Layout, scope: Scope) {
-  require a.is_same_as(b)
-  claim shape_of(a, scope) == shape_of(b, scope)
-
-  same_shapes_before(a, b, scope, a.fields_in(scope).size)
-}
-
-proof fn same_shapes_before(a: Layout, b: Layout, scope: Scope, end: Int) {
-  require a.is_same_as(b)
-  decreases (scope.levels, end)
-  claim shapes_before(a, scope, end) == shapes_before(b, scope, end)
-
-  if 0 < end <= a.fields_in(scope).size {
-    same_shapes_before(a, b, scope, end - 1)
-    spec field = a.fields_in(scope)[end - 1]
-    if scope.has_room_for(field) and scope.inside(field) is some(inside) {
-      same_shapes_before(a, b, inside, a.fields_in(inside).size)
-    }
-  }
 }

@@ -40,7 +40,7 @@ pub fn Tree.has(self, path: [Size]) -> Bool {
 pub type Operation = intersection | union | difference
 
 // Whether a field is in the result, given whether it's in each operand.
-table keeps(operation: Operation, in_left: Bool, in_right: Bool) -> Bool {
+pub table keeps(operation: Operation, in_left: Bool, in_right: Bool) -> Bool {
   :intersection | true | true  => true
   :union        | true | _     => true
   :union        | _    | true  => true

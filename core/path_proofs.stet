@@ -1,0 +1,205 @@
+// Carries what's proved about a Tree's children over to the paths of a layout.
+part of paths
+
+pub proof fn same_layouts_agree(a: Layout, b: Layout) {
+  require a.is_same_as(b)
+  claim shape_of(a, a.root) == shape_of(b, b.root)
+  claim every tree: Tree, path: FieldPath {
+    contains(tree, path.steps, a, a.root) == contains(tree, path.steps, b, b.root)
+  } by {
+    same_contents(tree, path.steps, a, b, a.root)
+  }
+
+  same_shapes_before(a, b, a.root, a.fields_in(a.root).size)
+}
+
+proof fn same_contents(tree: Tree, path: [Step], a: Layout, b: Layout, scope: Scope) {
+  require a.is_same_as(b)
+  claim contains(tree, path, a, scope) == contains(tree, path, b, scope)
+
+  prove a.fields_in(scope) == b.fields_in(scope)
+
+  if path.first() is some(step) {
+    same_contents(
+      child_of(tree, a.slots_before(scope, step.at)),
+      path[1..],
+      a,
+      b,
+      below(scope, step),
+    )
+  }
+}
+
+proof fn same_shapes_before(a: Layout, b: Layout, scope: Scope, end: Int) {
+  require a.is_same_as(b)
+  decreases (scope.levels, end)
+  claim shapes_before(a, scope, end) == shapes_before(b, scope, end)
+
+  if 0 < end <= a.fields_in(scope).size {
+    same_shapes_before(a, b, scope, end - 1)
+    spec field = a.fields_in(scope)[end - 1]
+    if scope.has_room_for(field) and scope.inside(field) is some(inside) {
+      same_shapes_before(a, b, inside, a.fields_in(inside).size)
+    }
+  }
+}
+
+pub spec fn shape_of_field(layout: Layout, scope: Scope, field: Field) -> Shape {
+  if scope.inside(field) is some(inside) { shape_of(layout, inside) } else { Shape { fields: [] } }
+}
+
+// Each field that has room has a slot of its own.
+pub proof fn field_has_slot(layout: Layout, scope: Scope, at: Int, end: Int) {
+  require 0 <= at < end <= layout.fields_in(scope).size,
+    scope.has_room_for(layout.fields_in(scope)[at])
+  decreases end
+
+  spec slot = layout.slots_before(scope, at)
+  spec shapes = shapes_before(layout, scope, end)
+  claim slot < shapes.size
+    and shapes[slot] == shape_of_field(layout, scope, layout.fields_in(scope)[at])
+
+  if at < end - 1 { field_has_slot(layout, scope, at, end - 1) }
+}
+
+// Returns the position of the field that has this slot.
+spec fn field_in_slot(layout: Layout, scope: Scope, slot: Int, end: Int) -> Int {
+  require end <= layout.fields_in(scope).size, 0 <= slot < layout.slots_before(scope, end)
+  decreases end
+  claim 0 <= result < end
+    and scope.has_room_for(layout.fields_in(scope)[result])
+    and layout.slots_before(scope, result) == slot
+
+  if slot < layout.slots_before(scope, end - 1) {
+    field_in_slot(layout, scope, slot, end - 1)
+  } else {
+    end - 1
+  }
+}
+
+pub proof fn path_follows_route(tree: Tree, path: [Step], layout: Layout, scope: Scope) {
+  require fits(tree, shape_of(layout, scope)), is_path(path, layout, scope)
+
+  spec route = route_of(path, layout, scope)
+  claim contains(tree, path, layout, scope) == (has_room(path, scope) and holds(tree, route))
+  claim if is_plain_path(path, layout, scope) and has_room(path, scope) {
+    leads_to_plain_field(shape_of(layout, scope), route)
+  }
+
+  if path.first() is some(step) and scope.has_room_for(step.field) {
+    field_has_slot(layout, scope, step.at, layout.fields_in(scope).size)
+    prove route[1..] == route_of(path[1..], layout, below(scope, step))
+    if step.field.record is not none {
+      path_follows_route(
+        child_of(tree, layout.slots_before(scope, step.at)),
+        path[1..],
+        layout,
+        below(scope, step),
+      )
+    }
+  }
+}
+
+spec fn path_along(route: [Size], layout: Layout, scope: Scope) -> [Step] {
+  slot = route.first() else return []
+  fields = layout.fields_in(scope)
+  if slot >= layout.slots_before(scope, fields.size) { return [] }
+  at = field_in_slot(layout, scope, slot, fields.size)
+  step = Step { at: Size(at), field: fields[at] }
+  [step] + path_along(route[1..], layout, below(scope, step))
+}
+
+spec fn has_any_room(layout: Layout, scope: Scope) -> Bool {
+  any field in layout.fields_in(scope) { scope.has_room_for(field) }
+}
+
+proof fn route_follows_path(route: [Size], layout: Layout, scope: Scope) {
+  require has_any_room(layout, scope), leads_to_plain_field(shape_of(layout, scope), route)
+
+  spec path = path_along(route, layout, scope)
+  claim is_plain_path(path, layout, scope)
+    and has_room(path, scope)
+    and route_of(path, layout, scope) == route
+
+  prove layout.slots_before(scope, layout.fields_in(scope).size) > 0
+  prove route.size > 0 and path.size > 0
+  spec step = path[0]
+  field_has_slot(layout, scope, step.at, layout.fields_in(scope).size)
+  prove path[1..] == path_along(route[1..], layout, below(scope, step))
+  prove has_true_depth(step.field, layout.records, false)
+  if step.field.record is not none { route_follows_path(route[1..], layout, below(scope, step)) }
+}
+
+pub proof fn combination_by_paths(
+  tree: Tree,
+  operation: Operation,
+  left: Tree,
+  right: Tree,
+  layout: Layout,
+) {
+  spec root = layout.root
+
+  require fits(left, shape_of(layout, root)),
+    fits(right, shape_of(layout, root)),
+    is_combination(tree, operation, left, right)
+
+  claim fits(tree, shape_of(layout, root))
+  claim every path: FieldPath {
+    if is_plain_path(path.steps, layout, root) {
+      contains(tree, path.steps, layout, root) == keeps(
+        operation,
+        contains(left, path.steps, layout, root),
+        contains(right, path.steps, layout, root),
+      )
+    }
+  } by {
+    path_follows_route(tree, path.steps, layout, root)
+    path_follows_route(left, path.steps, layout, root)
+    path_follows_route(right, path.steps, layout, root)
+    spec route = Route { steps: route_of(path.steps, layout, root) }
+    prove if has_room(path.steps, root) {
+      holds(tree, route.steps)
+        == keeps(operation, holds(left, route.steps), holds(right, route.steps))
+    }
+  }
+}
+
+pub proof fn within_by_paths(subset: Tree, whole: Tree, layout: Layout) {
+  spec root = layout.root
+  spec shape = shape_of(layout, root)
+  spec by_paths = every path: FieldPath {
+    if is_plain_path(path.steps, layout, root) and contains(subset, path.steps, layout, root) {
+      contains(whole, path.steps, layout, root)
+    }
+  }
+
+  require fits(subset, shape), fits(whole, shape)
+
+  claim is_within(subset, whole, shape) == by_paths
+
+  if is_within(subset, whole, shape) {
+    prove every path: FieldPath {
+      if is_plain_path(path.steps, layout, root) and contains(subset, path.steps, layout, root) {
+        contains(whole, path.steps, layout, root)
+      }
+    } by {
+      path_follows_route(subset, path.steps, layout, root)
+      path_follows_route(whole, path.steps, layout, root)
+      spec route = Route { steps: route_of(path.steps, layout, root) }
+      prove holds(whole, route.steps)
+    }
+  }
+
+  if by_paths {
+    prove every route: Route {
+      if leads_to_plain_field(shape, route.steps) and holds(subset, route.steps) {
+        holds(whole, route.steps)
+      }
+    } by {
+      route_follows_path(route.steps, layout, root)
+      spec path = FieldPath { steps: path_along(route.steps, layout, root) }
+      path_follows_route(subset, path.steps, layout, root)
+      path_follows_route(whole, path.steps, layout, root)
+    }
+  }
+}
