@@ -5,6 +5,7 @@ pub module
 
 import ./core/declaration
 import ./core/layout { Layout }
+import ./core/notation
 import ./core/parser { Presets }
 import ./core/selection { Selection }
 import ./core/paths { FieldPath, shape_of }
@@ -34,6 +35,8 @@ pub type Schema { layout: Frozen<Layout>, presets: Presets }
 // `author.name` needs 2. It can be from 1 to 100. A preset may use the presets that come before it.
 pub fn Schema.new(types: [RecordType], root: Str, max_depth: Int, presets: [Preset] = []) -> Schema
     fails SchemaError {
+  claim if succeeds { result.layout.is_declared_by(types, root, max_depth) }
+
   var schema = Schema { layout: Frozen.of(Layout.new(types, root, max_depth)), presets: Map() }
   for preset in presets { schema.add_preset(preset) }
   schema
@@ -54,6 +57,8 @@ fn Schema.add_preset(edit self, preset: Preset) fails SchemaError {
 
 // Reads a client's selection. Blank text selects the defaults.
 pub fn Schema.parse(self, text: Str) -> Mask fails SelectionError {
+  claim if succeeds { identical(result.layout, @layout) }
+
   selection = if parser.is_blank(text) {
     Selection {}
   } else {
@@ -90,6 +95,19 @@ Mask is Shown {
 //
 // It fails if the schema has no such path, so that a typing mistake doesn't just hide a field.
 pub fn Mask.wants(self, path: Str) -> Bool fails SelectionError {
+  spec asked = notation.path_in(path, @layout, @layout.root)
+
+  claim succeeds == (asked is not none)
+  claim if succeeds and asked is some(steps) { result == @has(FieldPath { steps }) }
+
+  // No mask wants a path that has more names than the depth limit allows.
+  claim if succeeds and result { path.count_of('.') < @layout.root.levels }
+
+  proof if asked is some(steps) {
+    paths.path_follows_route(@tree, steps, @layout, @layout.root)
+    paths.room_goes_by_length(steps, @layout, @layout.root)
+  }
+
   parser.parse_path(path, @layout) is some(slots) and @tree.has(slots)
 }
 

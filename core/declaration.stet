@@ -42,6 +42,9 @@ SchemaError is Shown {
   }
 }
 
+// What may stand between the parts of a selection.
+pub const whitespace = ascii_set(" \t\n\u{c}\r")
+
 // A name can have any character but these, so `first-name`, `$ref` and `größe` need no quoting.
 pub const name_enders = ascii_set_where(c => c <= ' ' or c == 0x7f or ",.()*@".has(c))
 

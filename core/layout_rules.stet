@@ -239,3 +239,15 @@ proof fn defaults_are_no_nearer(records: [Record], id: Int, at: Int) {
     defaults_are_no_nearer(records, Int(inner), next)
   }
 }
+
+pub proof fn Layout.names_are_unique(self, scope: Scope, at: Int) {
+  spec fields = @fields_in(scope)
+
+  require 0 <= at < fields.size
+
+  claim every other, field in fields { (field.name == fields[at].name) == (other == at) }
+  claim fields.find_where(field => field.name == fields[at].name) == some(at)
+
+  spec entries = @records[Int(scope.record)].positions.entry_list()
+  prove every other, field in fields { entries[other].key == field.name }
+}

@@ -4,8 +4,10 @@
 //     item = term | "-" term
 //     term = "*" | "**" | "@" name | name | name "." term | name "(" list ")"
 import scan
-import ./declaration { name_enders }
+import ./declaration { name_enders, whitespace }
 import ./layout { Layout, RecordId, Scope }
+import ./notation { after_name, after_space, first_name, path_in }
+import ./paths { Step, has_room, route_of }
 import ./selection { Selection }
 import ./problem { Member, Problem, SelectionError }
 
@@ -22,28 +24,47 @@ type Parser {
 }
 
 // `Str.is_blank` would also accept a no-break space, which can be the name of a field.
-pub fn is_blank(text: Str) -> Bool {
-  var input = scan.new(text)
-  input.skip_to_token() is none
-}
+pub fn is_blank(text: Str) -> Bool { text.skip(0, whitespace) == text.size }
 
 pub fn parse(text: Str, layout: Layout, presets: Presets, scope: Scope) -> Selection
     fails SelectionError {
+  proved require layout.has(scope)
+
   var parser = Parser { input: scan.new(text), layout, presets }
   selection = parser.list(scope)
-  match parser.input.skip_to_token() {
-    none => selection
-    some(')') => fail parser.error(:unopened_group, parser.input.offset())
-    some(_) => fail parser.error(:expected_comma, parser.input.offset())
-  }
+  end = parser.next_offset()
+  if parser.input.is_at_end() { return selection }
+  if parser.input.eat(")") { fail parser.error(:unopened_group, end) }
+  fail parser.error(:expected_comma, end)
 }
 
 // Reads one dotted path, and returns the path of that field in a Tree. Returns none if the depth
 // limit leaves it out of every mask.
 pub fn parse_path(text: Str, layout: Layout) -> List<Size>? fails SelectionError {
+  spec whole = path_in(text, layout, layout.root)
+
+  claim succeeds == (whole is not none)
+  claim if succeeds and whole is some(path) {
+    result
+      == if has_room(path, layout.root) { some(route_of(path, layout, layout.root)) } else { none }
+  }
+
   var parser = Parser { input: scan.new(text), layout, presets: no_presets }
   var scope = layout.root, slots = List<Size>(), is_within_limit = true
   loop {
+    spec rest = path_in(parser.input.rest, layout, scope)
+
+    decreases parser.input.remaining()
+    invariant layout.has(scope)
+      and identical(parser.layout, layout)
+      and (whole is none) == (rest is none)
+    invariant if whole is some(path) and rest is some(left) {
+      has_room(path, layout.root) == (is_within_limit and has_room(left, scope))
+        and if is_within_limit {
+          route_of(path, layout, layout.root) == slots + route_of(left, layout, scope)
+        }
+    }
+
     at = parser.field_position(scope)
     if layout.slot(scope, at) is some(slot) { slots.push(slot) } else { is_within_limit = false }
 
@@ -58,13 +79,17 @@ pub fn parse_path(text: Str, layout: Layout) -> List<Size>? fails SelectionError
 }
 
 fn Parser.list(edit self, scope: Scope) -> Selection fails SelectionError {
+  proved require @layout.has(scope)
+
   // allow(may-not-terminate): Each "." or "(" uses up a level, and `term` fails when none is left.
   var selection = @item(scope)
-  while @input.eat_token(",") { selection.add(@item(scope)) }
+  while @eat_token(",") { selection.add(@item(scope)) }
   selection
 }
 
 fn Parser.item(edit self, scope: Scope) -> Selection fails SelectionError {
+  proved require @layout.has(scope)
+
   start = @next_offset()
   if not @input.eat("-") { return @term(scope) }
 
@@ -77,6 +102,8 @@ fn Parser.item(edit self, scope: Scope) -> Selection fails SelectionError {
 }
 
 fn Parser.term(edit self, scope: Scope) -> Selection fails SelectionError {
+  proved require @layout.has(scope)
+
   start = @next_offset()
   if @input.eat("@") { return @preset(scope, start) }
   if @input.eat("*") {
@@ -101,7 +128,7 @@ fn Parser.term(edit self, scope: Scope) -> Selection fails SelectionError {
 
 // Reads the name after the "@" at `start`, and returns what the preset's own text would give here.
 fn Parser.preset(edit self, scope: Scope, start: Size) -> Selection fails SelectionError {
-  name = @input.eat_until_one_of(name_enders)
+  name = @name()
   preset = @presets.get((scope.record, name)) else {
     member = Member { record: @layout.record(scope).name, name }
     fail @error(:unknown_preset(member), start)
@@ -114,16 +141,27 @@ fn Parser.preset(edit self, scope: Scope, start: Size) -> Selection fails Select
 
 // Reads the rest of a group whose "(" was at `opener`.
 fn Parser.group(edit self, scope: Scope, opener: Size) -> Selection fails SelectionError {
+  proved require @layout.has(scope)
+
   selection = @list(scope)
-  if @input.eat_token(")") { return selection }
+  if @eat_token(")") { return selection }
   if @input.is_at_end() { fail @error(:unclosed_group, opener) }
   fail @error(:expected_comma, @input.offset())
 }
 
 // Reads a field's name, and returns its position in the record.
 fn Parser.field_position(edit self, scope: Scope) -> Size fails SelectionError {
+  spec name_here = first_name(after_space(old @input.rest))
+  spec found = (old @layout).fields_in(scope).find_where(field => field.name == name_here)
+
+  proved require @layout.has(scope)
+  claim succeeds == (found is not none)
+  claim if succeeds {
+    found == some(result) and @input.rest == after_name(after_space(old @input.rest))
+  }
+
   start = @next_offset()
-  name = @input.eat_until_one_of(name_enders)
+  name = @name()
   if name.is_empty() or name.starts_with("-") { fail @error(:expected_field, start) }
 
   record = @layout.record(scope)
@@ -141,8 +179,21 @@ fn Parser.scope_inside(self, scope: Scope, at: Size, opener: Size) -> Scope fail
 
 // Skips whitespace, and returns where the next token starts.
 fn Parser.next_offset(edit self) -> Size {
-  _ = @input.skip_to_token()
+  claim @input.rest == after_space(old @input.rest)
+
+  @input.skip_while(whitespace)
   @input.offset()
+}
+
+fn Parser.eat_token(edit self, token: Str) -> Bool {
+  _ = @next_offset()
+  @input.eat(token)
+}
+
+fn Parser.name(edit self) -> Str {
+  claim result == first_name(old @input.rest) and @input.rest == after_name(old @input.rest)
+
+  @input.eat_until_one_of(name_enders)
 }
 
 fn Parser.too_deep(self, offset: Size) -> SelectionError {

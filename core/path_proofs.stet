@@ -203,3 +203,17 @@ pub proof fn within_by_paths(subset: Tree, whole: Tree, layout: Layout) {
     }
   }
 }
+
+// The depth limit leaves out no plain field whose path is short enough, and every path that isn't.
+pub proof fn room_goes_by_length(path: [Step], layout: Layout, scope: Scope) {
+  require is_path(path, layout, scope)
+  claim if has_room(path, scope) { path.size <= scope.levels }
+  claim if is_plain_path(path, layout, scope) {
+    path[0].field.depth <= path.size and has_room(path, scope) == (path.size <= scope.levels)
+  }
+
+  if path.first() is some(step) {
+    prove has_true_depth(step.field, layout.records, false)
+    room_goes_by_length(path[1..], layout, below(scope, step))
+  }
+}
