@@ -3,6 +3,10 @@
 
 pub module
 
+// Clients write the text, so none may crash a service, overflow its stack or keep it in a loop.
+must not panic
+must terminate
+
 import ./core/declaration
 import ./core/layout { Layout }
 import ./core/notation
@@ -183,7 +187,8 @@ pub fn Mask.is_subset_of(self, other: Mask) -> Bool fails DifferentSchemas {
   if @layout != other.layout { fail DifferentSchemas {} }
   proof paths.same_layouts_agree(@layout, other.layout)
   proof paths.within_by_paths(@tree, other.tree, @layout)
-  is_subset(@tree, other.tree)
+  proof paths.fitting_trees_are_alike(@tree, other.tree, @layout, @layout.root)
+  is_subset(@tree, other.tree, @layout.root.levels)
 }
 
 fn Mask.combined(self, operation: Operation, other: Mask) -> Mask fails DifferentSchemas {
@@ -202,7 +207,8 @@ fn Mask.combined(self, operation: Operation, other: Mask) -> Mask fails Differen
 
   if @layout != other.layout { fail DifferentSchemas {} }
   proof paths.same_layouts_agree(@layout, other.layout)
-  fields = combine(operation, @tree, other.tree)
+  proof paths.fitting_trees_are_alike(@tree, other.tree, @layout, @layout.root)
+  fields = combine(operation, @tree, other.tree, @layout.root.levels)
   proof paths.combination_by_paths(fields, operation, @tree, other.tree, @layout)
   Mask { layout: @layout, tree: fields }
 }

@@ -17,6 +17,9 @@ pub data Preset { record: Text, name: Text, selection: Text }
 // The most names that a path may have. Each costs a few stack frames, so it can't be unlimited.
 pub const highest_max_depth = 100
 
+// How many more names the depth limit allows. Each recursion counts these down.
+pub type Levels = Int where 0 <= it <= highest_max_depth
+
 pub type SchemaError =
   | max_depth_out_of_range(Int)
   | duplicate_type(Text)

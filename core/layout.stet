@@ -1,7 +1,7 @@
 // A service's record types, checked and linked to each other.
 part layout_rules, signature_proofs
 
-import ./declaration { RecordType, SchemaError, highest_max_depth, is_name }
+import ./declaration { Levels, RecordType, SchemaError, highest_max_depth, is_name }
 import ./problem { Member }
 
 pub type RecordId = index of Layout.records
@@ -37,15 +37,15 @@ pub data Field {
   record: RecordId?,
   is_default: Bool,
   // The fewest names in a path that starts with this field and ends at a plain one.
-  depth: Int = 1,
+  depth: Depth = 1,
   // The same, for a path that follows only default fields after this one.
-  default_depth: Int = 1,
+  default_depth: Depth = 1,
 }
+
+pub type Depth = Int where it >= 1
 
 // A position inside a record. `levels` is how many more names the depth limit allows from there.
 pub data Scope { record: RecordId, levels: Levels }
-
-pub type Levels = Int where 0 <= it <= highest_max_depth
 
 pub fn Layout.new(types: [RecordType], root: Str, max_depth: Int) -> Layout fails SchemaError {
   claim if succeeds { result.is_declared_by(types, root, max_depth) }
@@ -187,6 +187,8 @@ fn least_depths(records: [Record], only_defaults: Bool) -> List<Int> fails Schem
 }
 
 fn leads_to_known(field: Field, depths: [Int?], only_defaults: Bool) -> Bool {
+  proved require field.record is not some(id) or Int(id) < depths.size
+
   (field.is_default or not only_defaults)
     and (field.record is not some(inner) or depths[Int(inner)] is not none)
 }
@@ -233,13 +235,19 @@ pub fn Layout.scope_of(self, record: Str) -> Scope? {
   Scope { record: try @ids.get(record), levels: @root.levels }
 }
 
-pub fn Layout.record(self, scope: Scope) -> read Record { @records[scope.record] }
+pub fn Layout.record(self, scope: Scope) -> read Record {
+  proved require @has(scope)
+
+  @records[scope.record]
+}
 
 // Whether a field has anything to select here. A Tree has a child for just the fields that do.
 pub fn Scope.has_room_for(self, field: Field) -> Bool { field.depth <= @levels }
 
 // Returns which of a Tree's children stands for the field that was declared at this position.
 pub fn Layout.slot(self, scope: Scope, at: Size) -> Size? {
+  proved require at < @fields_in(scope).size
+
   fields = @record(scope).fields
   if not scope.has_room_for(fields[at]) { return none }
   fields[..at].count(field => scope.has_room_for(field))

@@ -65,6 +65,7 @@ pub fn parse_path(text: Str, layout: Layout) -> List<Size>? fails SelectionError
         }
     }
 
+    spec unread = rest
     at = parser.field_position(scope)
     if layout.slot(scope, at) is some(slot) { slots.push(slot) } else { is_within_limit = false }
 
@@ -74,21 +75,33 @@ pub fn parse_path(text: Str, layout: Layout) -> List<Size>? fails SelectionError
     }
 
     if not parser.input.eat(".") { fail parser.error(:expected_dot, dot) }
+    spec outer = scope
     scope = parser.scope_inside(scope, at, dot)
+    prove if unread is some(left) {
+      left[0].at == at
+        and left[0].field == layout.fields_in(outer)[at]
+        and path_in(parser.input.rest, layout, scope) == some(left[1..])
+        and route_of(left, layout, outer)
+          == [layout.slots_before(outer, at)] + route_of(left[1..], layout, scope)
+    }
   }
 }
 
+// Each "." or "(" uses up a level, in at most four calls, and `term` fails when none is left.
 fn Parser.list(edit self, scope: Scope) -> Selection fails SelectionError {
   proved require @layout.has(scope)
+  decreases 4 * scope.levels + 2
+  claim @input.remaining() <= old @input.remaining()
 
-  // allow(may-not-terminate): Each "." or "(" uses up a level, and `term` fails when none is left.
   var selection = @item(scope)
-  while @eat_token(",") { selection.add(@item(scope)) }
+  while @eat_token(",") { selection.add(@item(scope), scope.levels) }
   selection
 }
 
 fn Parser.item(edit self, scope: Scope) -> Selection fails SelectionError {
   proved require @layout.has(scope)
+  decreases 4 * scope.levels + 1
+  claim @input.remaining() <= old @input.remaining()
 
   start = @next_offset()
   if not @input.eat("-") { return @term(scope) }
@@ -103,6 +116,8 @@ fn Parser.item(edit self, scope: Scope) -> Selection fails SelectionError {
 
 fn Parser.term(edit self, scope: Scope) -> Selection fails SelectionError {
   proved require @layout.has(scope)
+  decreases 4 * scope.levels
+  claim @input.remaining() <= old @input.remaining()
 
   start = @next_offset()
   if @input.eat("@") { return @preset(scope, start) }
@@ -128,6 +143,9 @@ fn Parser.term(edit self, scope: Scope) -> Selection fails SelectionError {
 
 // Reads the name after the "@" at `start`, and returns what the preset's own text would give here.
 fn Parser.preset(edit self, scope: Scope, start: Size) -> Selection fails SelectionError {
+  proved require @layout.has(scope)
+  claim @input.remaining() <= old @input.remaining()
+
   name = @name()
   preset = @presets.get((scope.record, name)) else {
     member = Member { record: @layout.record(scope).name, name }
@@ -142,6 +160,8 @@ fn Parser.preset(edit self, scope: Scope, start: Size) -> Selection fails Select
 // Reads the rest of a group whose "(" was at `opener`.
 fn Parser.group(edit self, scope: Scope, opener: Size) -> Selection fails SelectionError {
   proved require @layout.has(scope)
+  decreases 4 * scope.levels + 3
+  claim @input.remaining() <= old @input.remaining()
 
   selection = @list(scope)
   if @eat_token(")") { return selection }
@@ -155,6 +175,7 @@ fn Parser.field_position(edit self, scope: Scope) -> Size fails SelectionError {
   spec found = (old @layout).fields_in(scope).find_where(field => field.name == name_here)
 
   proved require @layout.has(scope)
+  claim @input.remaining() <= old @input.remaining()
   claim succeeds == (found is not none)
   claim if succeeds {
     found == some(result) and @input.rest == after_name(after_space(old @input.rest))
@@ -171,6 +192,8 @@ fn Parser.field_position(edit self, scope: Scope) -> Size fails SelectionError {
 
 // Returns the scope that the "." or "(" at `opener` leads into.
 fn Parser.scope_inside(self, scope: Scope, at: Size, opener: Size) -> Scope fails SelectionError {
+  proved require at < @layout.fields_in(scope).size
+
   record = @layout.record(scope)
   field = record.fields[at]
   scope.inside(field)
@@ -180,18 +203,22 @@ fn Parser.scope_inside(self, scope: Scope, at: Size, opener: Size) -> Scope fail
 // Skips whitespace, and returns where the next token starts.
 fn Parser.next_offset(edit self) -> Size {
   claim @input.rest == after_space(old @input.rest)
+  claim @input.remaining() <= old @input.remaining()
 
   @input.skip_while(whitespace)
   @input.offset()
 }
 
 fn Parser.eat_token(edit self, token: Str) -> Bool {
+  claim @input.remaining() <= old @input.remaining() - if result { token.size } else { 0 }
+
   _ = @next_offset()
   @input.eat(token)
 }
 
 fn Parser.name(edit self) -> Str {
   claim result == first_name(old @input.rest) and @input.rest == after_name(old @input.rest)
+  claim @input.remaining() <= old @input.remaining()
 
   @input.eat_until_one_of(name_enders)
 }

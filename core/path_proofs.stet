@@ -82,6 +82,7 @@ pub proof fn path_follows_route(tree: Tree, path: [Step], layout: Layout, scope:
 
   spec route = route_of(path, layout, scope)
   claim contains(tree, path, layout, scope) == (has_room(path, scope) and holds(tree, route))
+  claim if has_room(path, scope) { stays_inside(tree, route) }
   claim if is_plain_path(path, layout, scope) and has_room(path, scope) {
     leads_to_plain_field(shape_of(layout, scope), route)
   }
@@ -215,5 +216,22 @@ pub proof fn room_goes_by_length(path: [Step], layout: Layout, scope: Scope) {
   if path.first() is some(step) {
     prove has_true_depth(step.field, layout.records, false)
     room_goes_by_length(path[1..], layout, below(scope, step))
+  }
+}
+
+pub proof fn fitting_trees_are_alike(left: Tree, right: Tree, layout: Layout, scope: Scope) {
+  require fits(left, shape_of(layout, scope)), fits(right, shape_of(layout, scope))
+  decreases scope.levels
+  claim are_alike(left, right, scope.levels)
+
+  spec fields = layout.fields_in(scope)
+  prove every slot in 0..layout.slots_before(scope, fields.size) {
+    scope.levels > 0 and are_alike(child_of(left, slot), child_of(right, slot), scope.levels - 1)
+  } by {
+    spec at = field_in_slot(layout, scope, slot, fields.size)
+    field_has_slot(layout, scope, at, fields.size)
+    if scope.inside(fields[at]) is some(inside) {
+      fitting_trees_are_alike(child_of(left, slot), child_of(right, slot), layout, inside)
+    }
   }
 }

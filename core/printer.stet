@@ -1,8 +1,11 @@
 // Writes a set of fields in the standard form.
 import ./layout { Layout, Scope }
-import ./tree { Tree }
+import ./paths { field_has_slot, shape_of }
+import ./tree { Tree, fits }
 
 pub fn print(tree: Tree, layout: Layout) -> Text {
+  proved require fits(tree, shape_of(layout, layout.root))
+
   // Empty text would read back as the defaults.
   if tree is :nothing { return "-*" }
 
@@ -12,6 +15,9 @@ pub fn print(tree: Tree, layout: Layout) -> Text {
 }
 
 fn write_fields(edit out: Text, tree: Tree, layout: Layout, scope: Scope) {
+  proved require layout.has(scope) and fits(tree, shape_of(layout, scope))
+  decreases scope.levels
+
   // Spelling out all of a recursive type could take millions of names. A flat record is short.
   fields = layout.record(scope).fields
   if tree is :everything and fields.any(f => f.record is not none and scope.has_room_for(f)) {
@@ -20,9 +26,12 @@ fn write_fields(edit out: Text, tree: Tree, layout: Layout, scope: Scope) {
 
   start = out.size
   var slot = 0
-  for field in fields {
+  for at, field in fields {
+    invariant slot == layout.slots_before(scope, at)
+
     if not scope.has_room_for(field) { continue }
 
+    proof field_has_slot(layout, scope, at, fields.size)
     child = tree.child(slot)
     slot += 1
     if child is :nothing { continue }

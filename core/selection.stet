@@ -1,6 +1,7 @@
 // What a selection names, before defaults and the depth limit are applied.
+import ./declaration { Levels }
 import ./layout { Layout, Scope }
-import ./paths { fit_fields, shape_of }
+import ./paths { fit_fields, fitting_trees_are_alike, shape_of }
 import ./tree { Tree, combine, fits }
 
 // Exclusions are kept apart until the end, so it can't matter where they were written.
@@ -14,9 +15,10 @@ pub data Picks { extent: Extent = :unnamed, fields: Map<Size, Picks> = Map() }
 
 pub fn Selection.of(extent: Extent) -> Selection { Selection { included: Picks { extent } } }
 
-pub fn Selection.add(edit self, take other: Selection) {
-  @included.add(take other.included)
-  @excluded.add(take other.excluded)
+// Adds what another selection of the same record names, where the depth limit leaves `levels`.
+pub fn Selection.add(edit self, take other: Selection, levels: Levels) {
+  @included.add(take other.included, levels)
+  @excluded.add(take other.excluded, levels)
 }
 
 // Returns the same selection as the enclosing record sees it. The field at `at` is included even if
@@ -30,7 +32,7 @@ pub fn Selection.under(take self, at: Size) -> Selection {
 
 // Returns a copy without the paths of more than `levels` names. Otherwise, presets that are nested
 // in each other could go deeper than the depth limit allows anything to recurse.
-pub fn Selection.cut(self, levels: Int) -> Selection {
+pub fn Selection.cut(self, levels: Levels) -> Selection {
   Selection { included: @included.cut(levels), excluded: @excluded.cut(levels) }
 }
 
@@ -39,7 +41,9 @@ pub fn Selection.resolve(self, layout: Layout) -> Tree {
   claim fits(result, shape_of(layout, layout.root))
 
   included = @included.to_include(layout, layout.root)
-  combine(:difference, included, @excluded.to_exclude(layout, layout.root))
+  excluded = @excluded.to_exclude(layout, layout.root)
+  proof fitting_trees_are_alike(included, excluded, layout, layout.root)
+  combine(:difference, included, excluded, layout.root.levels)
 }
 
 pub fn Picks.is_empty(self) -> Bool { @extent is :unnamed and @fields.is_empty() }
@@ -48,15 +52,23 @@ fn wider(a: Extent, b: Extent) -> Extent {
   if Int(a) >= Int(b) { a } else { b }
 }
 
-fn Picks.add(edit self, take other: Picks) {
+fn Picks.add(edit self, take other: Picks, levels: Levels) {
+  decreases levels
+
   @extent = wider(@extent, other.extent)
+  if levels == 0 { return }
   for at, inner in take other.fields {
-    // allow(may-not-terminate): Picks are no deeper than the depth limit.
-    if edit @fields.get(at) is some(known) { known.add(inner) } else { @fields[at] = inner }
+    if edit @fields.get(at) is some(known) {
+      known.add(inner, levels - 1)
+    } else {
+      @fields[at] = inner
+    }
   }
 }
 
-fn Picks.cut(self, levels: Int) -> Picks {
+fn Picks.cut(self, levels: Levels) -> Picks {
+  decreases levels
+
   var kept = Picks { extent: @extent }
   if levels == 0 { return kept }
   for at, inner in @fields { kept.fields[at] = inner.cut(levels - 1) }
@@ -69,6 +81,7 @@ const no_picks = Picks {}
 // asks of this one.
 fn Picks.to_include(self, layout: Layout, scope: Scope, inherited: Extent = :unnamed) -> Tree {
   proved require layout.has(scope)
+  decreases scope.levels
   claim fits(result, shape_of(layout, scope))
 
   // A record that's wanted, with nothing chosen inside it, gets its defaults.
@@ -87,7 +100,6 @@ fn Picks.to_include(self, layout: Layout, scope: Scope, inherited: Extent = :unn
     } else if scope.inside(field) is some(inside) {
       inner = @fields.get(at) else no_picks
 
-      // allow(may-not-terminate): Each call has one level fewer, and no field has room at 0.
       children.push(inner.to_include(layout, inside, if is_covered { :defaults } else { :unnamed }))
     } else {
       children.push(:everything)
@@ -100,6 +112,7 @@ fn Picks.to_include(self, layout: Layout, scope: Scope, inherited: Extent = :unn
 // Returns the fields that these picks exclude. Whatever they name goes whole, defaults or not.
 fn Picks.to_exclude(self, layout: Layout, scope: Scope) -> Tree {
   proved require layout.has(scope)
+  decreases scope.levels
   claim fits(result, shape_of(layout, scope))
 
   if @extent is not :unnamed { return :everything }

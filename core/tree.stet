@@ -2,6 +2,8 @@
 // leaves their names and types to the schema.
 part tree_proofs
 
+import ./declaration { Levels, highest_max_depth }
+
 // A plain field is :nothing or :everything, and so is a record that's wholly out or wholly in. That
 // keeps "all of a recursive type" small, however many paths it stands for.
 pub type Tree = nothing | everything | mixed(Mixed)
@@ -28,6 +30,9 @@ pub fn Tree.of(take children: List<Tree>) -> Tree {
 
 // Returns whether the set has the plain field at this path, or some part of the record there.
 pub fn Tree.has(self, path: [Size]) -> Bool {
+  require path.size <= highest_max_depth
+  proved require stays_inside(self, path)
+  decreases path.size
   claim result == holds(self, path)
 
   match self {
@@ -48,8 +53,10 @@ pub table keeps(operation: Operation, in_left: Bool, in_right: Bool) -> Bool {
   _             | _    | _     => false
 }
 
-// Combines two sets of the same record's fields.
-pub fn combine(operation: Operation, left: Tree, right: Tree) -> Tree {
+// Combines two sets of the same record's fields, whose paths have at most `levels` names.
+pub fn combine(operation: Operation, left: Tree, right: Tree, levels: Levels) -> Tree {
+  proved require are_alike(left, right, levels)
+  decreases levels
   claim is_combination(result, operation, left, right)
 
   size = match (left, right) {
@@ -60,16 +67,22 @@ pub fn combine(operation: Operation, left: Tree, right: Tree) -> Tree {
     }
   }
 
-  Tree.of(List.filled_by(size, at => combine(operation, left.child(at), right.child(at))))
+  children =
+    List.filled_by(size, at => combine(operation, left.child(at), right.child(at), levels - 1))
+  spec combined = children
+  tree = Tree.of(children)
+  proof children_combine(tree, combined, operation, left, right)
+  tree
 }
 
 // Returns whether every field of `left` is in `right`.
-pub fn is_subset(left: Tree, right: Tree) -> Bool {
+pub fn is_subset(left: Tree, right: Tree, levels: Levels) -> Bool {
+  proved require are_alike(left, right, levels)
   claim every shape: Shape {
     if fits(left, shape) and fits(right, shape) { result == is_within(left, right, shape) }
   }
 
-  extra = combine(:difference, left, right)
+  extra = combine(:difference, left, right, levels)
   prove every shape: Shape {
     if fits(extra, shape) { (extra is :nothing) == is_within(extra, :nothing, shape) }
   } by {
@@ -81,6 +94,8 @@ pub fn is_subset(left: Tree, right: Tree) -> Bool {
 
 // Returns the tree of one of a record's fields.
 pub fn Tree.child(self, at: Size) -> read Tree {
+  proved require self is not :mixed(record) or at < record.children.size
+
   if self is :mixed(record) { record.children[at] } else { self }
 }
 
@@ -102,6 +117,29 @@ pub spec fn fits(tree: Tree, shape: Shape) -> Bool {
   :mixed(record) = tree else return true
   record.children.size == shape.fields.size
     and every at in 0..shape.fields.size { fits(record.children[at], shape.fields[at]) }
+}
+
+// Whether two trees have the same children wherever both have any, and go no deeper than `levels`.
+pub spec fn are_alike(left: Tree, right: Tree, levels: Int) -> Bool {
+  decreases levels
+
+  size = match (left, right) {
+    (:mixed(record), _) | (_, :mixed(record)) => record.children.size
+    else => return true
+  }
+
+  levels > 0
+    and (right is not :mixed(other) or other.children.size == size)
+    and every at in 0..size {
+      are_alike(child_of(left, at), child_of(right, at), levels - 1)
+    }
+}
+
+// Whether a path asks only for children that the tree has.
+pub spec fn stays_inside(tree: Tree, path: [Size]) -> Bool {
+  :mixed(record) = tree else return true
+  path.is_empty()
+    or (path[0] < record.children.size and stays_inside(record.children[path[0]], path[1..]))
 }
 
 pub spec fn holds(tree: Tree, path: [Size]) -> Bool {

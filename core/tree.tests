@@ -26,7 +26,7 @@ test "a tree has the fields that it was built from, and the records around them"
 test "trees combine as sets of bits do" {
   left = u8(each(0..16))
   right = u8(each(0..16))
-  expect combine(:intersection, tree_of(left), tree_of(right)) == tree_of(left & right)
-  expect combine(:union, tree_of(left), tree_of(right)) == tree_of(left | right)
-  expect combine(:difference, tree_of(left), tree_of(right)) == tree_of(left & ~right)
+  expect combine(:intersection, tree_of(left), tree_of(right), 2) == tree_of(left & right)
+  expect combine(:union, tree_of(left), tree_of(right), 2) == tree_of(left | right)
+  expect combine(:difference, tree_of(left), tree_of(right), 2) == tree_of(left & ~right)
 }

@@ -1,4 +1,4 @@
-// Shows that trees which differ have different fields, by finding one.
+// Shows that trees which differ have different fields, by finding one, and that combining works.
 part of tree
 
 pub spec fn child_of(tree: Tree, at: Int) -> Tree {
@@ -22,5 +22,51 @@ pub proof fn different_trees_differ_in_a_field(a: Tree, b: Tree, shape: Shape) {
 
   if first_difference(a, b, shape) is some(at) {
     different_trees_differ_in_a_field(child_of(a, at), child_of(b, at), shape.fields[at])
+  }
+}
+
+// A record's fields are combined once each of its children are.
+proof fn children_combine(
+  tree: Tree,
+  children: [Tree],
+  operation: Operation,
+  left: Tree,
+  right: Tree,
+) {
+  require (left is :mixed(record) and record.children.size == children.size)
+    or (right is :mixed(other) and other.children.size == children.size)
+  require if tree is :mixed(record) { record.children.size == children.size }
+  require every at, child in children {
+    child == child_of(tree, at)
+      and is_combination(child, operation, child_of(left, at), child_of(right, at))
+  }
+
+  claim is_combination(tree, operation, left, right)
+
+  prove every shape: Shape, route: Route {
+    if fits(left, shape) and fits(right, shape) and leads_to_plain_field(shape, route.steps) {
+      holds(tree, route.steps)
+        == keeps(operation, holds(left, route.steps), holds(right, route.steps))
+    }
+  } by {
+    prove route.steps.size > 0 and shape.fields.size == children.size
+    spec at = route.steps[0]
+    spec rest = Route { steps: route.steps[1..] }
+    prove fits(child_of(left, at), shape.fields[at]) and fits(child_of(right, at), shape.fields[at])
+    prove holds(children[at], rest.steps) == keeps(
+      operation,
+      holds(child_of(left, at), rest.steps),
+      holds(child_of(right, at), rest.steps),
+    )
+  }
+
+  prove every shape: Shape {
+    if fits(left, shape) and fits(right, shape) { fits(tree, shape) }
+  } by {
+    prove every at in 0..children.size {
+      fits(child_of(left, at), shape.fields[at]) and fits(child_of(right, at), shape.fields[at])
+    }
+
+    prove every at in 0..children.size { fits(children[at], shape.fields[at]) }
   }
 }
