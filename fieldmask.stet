@@ -7,6 +7,8 @@ pub module
 must not panic
 must terminate
 
+part laws
+
 import ./core/declaration
 import ./core/layout { Layout }
 import ./core/notation
@@ -132,7 +134,7 @@ pub fn Mask.intersect(self, other: Mask) -> Mask fails DifferentSchemas {
   }
 
   claim if succeeds {
-    result.layout.is_same_as(@layout) and every path: FieldPath {
+    identical(result.layout, @layout) and every path: FieldPath {
       if @is_plain(path) { result.has(path) == (@has(path) and other.has(path)) }
     }
   }
@@ -146,7 +148,7 @@ pub fn Mask.union(self, other: Mask) -> Mask fails DifferentSchemas {
   claim fails == (@layout != other.layout)
   claim if succeeds { is_combination(result.tree, :union, @tree, other.tree) }
   claim if succeeds {
-    result.layout.is_same_as(@layout) and every path: FieldPath {
+    identical(result.layout, @layout) and every path: FieldPath {
       if @is_plain(path) { result.has(path) == (@has(path) or other.has(path)) }
     }
   }
@@ -159,7 +161,7 @@ pub fn Mask.without(self, other: Mask) -> Mask fails DifferentSchemas {
   claim fails == (@layout != other.layout)
   claim if succeeds { is_combination(result.tree, :difference, @tree, other.tree) }
   claim if succeeds {
-    result.layout.is_same_as(@layout) and every path: FieldPath {
+    identical(result.layout, @layout) and every path: FieldPath {
       if @is_plain(path) { result.has(path) == (@has(path) and not other.has(path)) }
     }
   }
@@ -211,17 +213,4 @@ fn Mask.combined(self, operation: Operation, other: Mask) -> Mask fails Differen
   fields = combine(operation, @tree, other.tree, @layout.root.levels)
   proof paths.combination_by_paths(fields, operation, @tree, other.tree, @layout)
   Mask { layout: @layout, tree: fields }
-}
-
-// Two masks of a schema are equal exactly when they have the same plain fields.
-pub proof fn same_fields_make_equal_masks(a: Mask, b: Mask) {
-  require a.layout == b.layout
-  claim (a == b) == every path: FieldPath {
-    if a.is_plain(path) { a.has(path) == b.has(path) }
-  }
-
-  paths.same_layouts_agree(a.layout, b.layout)
-  paths.within_by_paths(a.tree, b.tree, a.layout)
-  paths.within_by_paths(b.tree, a.tree, a.layout)
-  tree.same_fields_make_same_tree(a.tree, b.tree, shape_of(a.layout, a.layout.root))
 }

@@ -110,7 +110,7 @@ spec fn path_along(route: [Size], layout: Layout, scope: Scope) -> [Step] {
   [step] + path_along(route[1..], layout, below(scope, step))
 }
 
-spec fn has_any_room(layout: Layout, scope: Scope) -> Bool {
+pub spec fn has_any_room(layout: Layout, scope: Scope) -> Bool {
   any field in layout.fields_in(scope) { scope.has_room_for(field) }
 }
 
@@ -233,5 +233,51 @@ pub proof fn fitting_trees_are_alike(left: Tree, right: Tree, layout: Layout, sc
     if scope.inside(fields[at]) is some(inside) {
       fitting_trees_are_alike(child_of(left, slot), child_of(right, slot), layout, inside)
     }
+  }
+}
+
+// Finds a plain field that's the reason why a tree contains this path.
+pub spec fn plain_field_under(tree: Tree, path: [Step], layout: Layout, scope: Scope) -> [Step] {
+  require fits(tree, shape_of(layout, scope)), has_any_room(layout, scope)
+  require is_path(path, layout, scope), contains(tree, path, layout, scope)
+  claim is_plain_path(result, layout, scope)
+    and path.is_prefix_of(result)
+    and contains(tree, result, layout, scope)
+
+  step = path.first() else {
+    route = path_where_they_differ(tree, :nothing, shape_of(layout, scope))
+    proof different_trees_differ_in_a_field(tree, :nothing, shape_of(layout, scope))
+    proof route_follows_path(route, layout, scope)
+    proof path_follows_route(tree, path_along(route, layout, scope), layout, scope)
+    return path_along(route, layout, scope)
+  }
+
+  if step.field.record is none { return path }
+  proof field_has_slot(layout, scope, step.at, layout.fields_in(scope).size)
+  prove has_true_depth(step.field, layout.records, false)
+  child = child_of(tree, layout.slots_before(scope, step.at))
+  [step] + plain_field_under(child, path[1..], layout, below(scope, step))
+}
+
+pub proof fn contains_records_above(
+  tree: Tree,
+  above: [Step],
+  path: [Step],
+  layout: Layout,
+  scope: Scope,
+) {
+  require above.is_prefix_of(path), contains(tree, path, layout, scope)
+  decreases path.size
+  claim contains(tree, above, layout, scope)
+
+  if path.first() is some(step) {
+    spec child = child_of(tree, layout.slots_before(scope, step.at))
+    contains_records_above(
+      child,
+      above[min(1, above.size)..],
+      path[1..],
+      layout,
+      below(scope, step),
+    )
   }
 }

@@ -1,0 +1,69 @@
+// Rules that relate several calls, or several paths of one mask. None of this is compiled.
+part of fieldmask
+
+// Two masks of a schema are equal exactly when they have the same plain fields.
+pub proof fn same_fields_make_equal_masks(a: Mask, b: Mask) {
+  require a.layout == b.layout
+  claim (a == b) == every path: FieldPath {
+    if a.is_plain(path) { a.has(path) == b.has(path) }
+  }
+
+  paths.same_layouts_agree(a.layout, b.layout)
+  paths.within_by_paths(a.tree, b.tree, a.layout)
+  paths.within_by_paths(b.tree, a.tree, a.layout)
+  tree.same_fields_make_same_tree(a.tree, b.tree, shape_of(a.layout, a.layout.root))
+}
+
+// A record is wanted exactly when some plain field inside it is.
+internal proof fn records_are_wanted_for_their_fields(mask: Mask, path: FieldPath) {
+  require paths.is_path(path.steps, mask.layout, mask.layout.root)
+  claim mask.has(path) == any inner: FieldPath {
+    mask.is_plain(inner) and path.steps.is_prefix_of(inner.steps) and mask.has(inner)
+  }
+
+  if mask.has(path) {
+    spec inner = FieldPath {
+      steps: paths.plain_field_under(mask.tree, path.steps, mask.layout, mask.layout.root),
+    }
+
+    prove mask.is_plain(inner) and path.steps.is_prefix_of(inner.steps) and mask.has(inner)
+  }
+
+  prove every inner: FieldPath {
+    if path.steps.is_prefix_of(inner.steps) and mask.has(inner) { mask.has(path) }
+  } by {
+    paths.contains_records_above(mask.tree, path.steps, inner.steps, mask.layout, mask.layout.root)
+  }
+}
+
+// A mask is empty exactly when it has no plain field.
+pub proof fn empty_masks_have_no_fields(mask: Mask) {
+  claim mask.is_empty() == not any path: FieldPath { mask.is_plain(path) and mask.has(path) }
+
+  records_are_wanted_for_their_fields(mask, FieldPath { steps: [] })
+}
+
+// A client can't get past a mask of what it's allowed to see, whether the service asks about a
+// plain field or a whole record.
+pub proof fn intersections_want_nothing_more(asked: Mask, allowed: Mask, path: Str) {
+  claim if asked.intersect(allowed) returns both and both.wants(path) returns true {
+    asked.wants(path) and allowed.wants(path)
+  }
+
+  if asked.intersect(allowed) returns both
+      and notation.path_in(path, both.layout, both.layout.root) is some(steps) {
+    notation.same_layouts_read_alike(path, both.layout, asked.layout, asked.layout.root)
+    notation.same_layouts_read_alike(path, asked.layout, allowed.layout, asked.layout.root)
+    if both.has(FieldPath { steps }) {
+      spec inner = FieldPath {
+        steps: paths.plain_field_under(both.tree, steps, both.layout, both.layout.root),
+      }
+
+      prove asked.is_plain(inner) and asked.has(inner) and allowed.has(inner)
+      paths.contains_records_above(asked.tree, steps, inner.steps, asked.layout, asked.layout.root)
+      paths.contains_records_above(
+        allowed.tree, steps, inner.steps, allowed.layout, allowed.layout.root,
+      )
+    }
+  }
+}
