@@ -26,6 +26,11 @@ pub spec fn is_plain_path(path: [Step], layout: Layout, scope: Scope) -> Bool {
   is_path(path, layout, scope) and path.size > 0 and path[path.size - 1].field.record is none
 }
 
+// Whether a path follows only default fields.
+pub spec fn are_defaults(path: [Step]) -> Bool {
+  every step in path { step.field.is_default }
+}
+
 // Whether a tree has the plain field at this path, or some part of the record there.
 pub spec fn contains(tree: Tree, path: [Step], layout: Layout, scope: Scope) -> Bool {
   step = path.first() else return tree is not :nothing

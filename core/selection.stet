@@ -1,8 +1,13 @@
 // What a selection names, before defaults and the depth limit are applied.
+part selection_rules
+
 import ./declaration { Levels }
-import ./layout { Layout, Scope }
-import ./paths { fit_fields, fitting_trees_are_alike, shape_of }
-import ./tree { Tree, combine, fits }
+import ./layout { Field, Layout, Scope }
+import ./paths {
+  FieldPath, Step, are_defaults, below, contains, has_room, is_plain_path, fit_fields,
+  fitting_trees_are_alike, shape_of,
+}
+import ./tree { Tree, child_of, combine, fits }
 
 // Exclusions are kept apart until the end, so it can't matter where they were written.
 pub data Selection { included: Picks = Picks {}, excluded: Picks = Picks {} }
@@ -39,11 +44,29 @@ pub fn Selection.cut(self, levels: Levels) -> Selection {
 // Returns the fields that this selects from the layout's root.
 pub fn Selection.resolve(self, layout: Layout) -> Tree {
   claim fits(result, shape_of(layout, layout.root))
+  claim every path: FieldPath {
+    if is_plain_path(path.steps, layout, layout.root) {
+      contains(result, path.steps, layout, layout.root)
+        == (path.steps.size <= layout.root.levels and @selects(path.steps))
+    }
+  }
 
   included = @included.to_include(layout, layout.root)
   excluded = @excluded.to_exclude(layout, layout.root)
   proof fitting_trees_are_alike(included, excluded, layout, layout.root)
-  combine(:difference, included, excluded, layout.root.levels)
+  fields = combine(:difference, included, excluded, layout.root.levels)
+  proof paths.combination_by_paths(fields, :difference, included, excluded, layout)
+  prove every path: FieldPath {
+    if is_plain_path(path.steps, layout, layout.root) {
+      contains(fields, path.steps, layout, layout.root)
+        == (path.steps.size <= layout.root.levels and @selects(path.steps))
+    }
+  } by {
+    paths.room_goes_by_length(path.steps, layout, layout.root)
+    paths.path_follows_route(fields, path.steps, layout, layout.root)
+  }
+
+  fields
 }
 
 pub fn Picks.is_empty(self) -> Bool { @extent is :unnamed and @fields.is_empty() }
@@ -80,9 +103,14 @@ const no_picks = Picks {}
 // Returns the fields that these picks include. `inherited` is what the enclosing record's extent
 // asks of this one.
 fn Picks.to_include(self, layout: Layout, scope: Scope, inherited: Extent = :unnamed) -> Tree {
-  proved require layout.has(scope)
+  spec side = Side.inclusion(inherited is :defaults)
+
+  proved require layout.has(scope) and inherited is :unnamed | :defaults
   decreases scope.levels
   claim fits(result, shape_of(layout, scope))
+  claim stands_for(result, self, side, layout, scope)
+
+  proof whole_trees(layout, scope)
 
   // A record that's wanted, with nothing chosen inside it, gets its defaults.
   extent = wider(@extent, if @fields.is_empty() { :defaults } else { inherited })
@@ -91,21 +119,25 @@ fn Picks.to_include(self, layout: Layout, scope: Scope, inherited: Extent = :unn
   var children = List<Tree>()
   for at, field in layout.record(scope).fields {
     invariant fit_fields(children, layout, scope, at)
+    invariant children_stand_for(children, at, self, side, layout, scope)
 
     if not scope.has_room_for(field) { continue }
 
     is_covered = extent is :each_field or (extent is :defaults and field.is_default)
-    if not is_covered and not @fields.has(at) {
-      children.push(:nothing)
+    child: Tree = if not is_covered and not @fields.has(at) {
+      :nothing
     } else if scope.inside(field) is some(inside) {
       inner = @fields.get(at) else no_picks
-
-      children.push(inner.to_include(layout, inside, if is_covered { :defaults } else { :unnamed }))
+      inner.to_include(layout, inside, if is_covered { :defaults } else { :unnamed })
     } else {
-      children.push(:everything)
+      :everything
     }
+
+    proof included_child(child, at, self, inherited is :defaults, layout, scope)
+    children.push(child)
   }
 
+  proof record_of_children(children, self, side, layout, scope)
   Tree.of(children)
 }
 
@@ -114,28 +146,33 @@ fn Picks.to_exclude(self, layout: Layout, scope: Scope) -> Tree {
   proved require layout.has(scope)
   decreases scope.levels
   claim fits(result, shape_of(layout, scope))
+  claim stands_for(result, self, :exclusion, layout, scope)
 
+  proof whole_trees(layout, scope)
   if @extent is not :unnamed { return :everything }
   if @fields.is_empty() { return :nothing }
 
   var children = List<Tree>()
   for at, field in layout.record(scope).fields {
     invariant fit_fields(children, layout, scope, at)
+    invariant children_stand_for(children, at, self, :exclusion, layout, scope)
 
     if not scope.has_room_for(field) { continue }
 
-    if @fields.get(at) is some(inner) {
-      children.push(
-        if scope.inside(field) is some(inside) {
-          inner.to_exclude(layout, inside)
-        } else {
-          :everything
-        }
-      )
+    child: Tree = if @fields.get(at) is some(inner) {
+      if scope.inside(field) is some(inside) {
+        inner.to_exclude(layout, inside)
+      } else {
+        :everything
+      }
     } else {
-      children.push(:nothing)
+      :nothing
     }
+
+    proof excluded_child(child, at, self, layout, scope)
+    children.push(child)
   }
 
+  proof record_of_children(children, self, :exclusion, layout, scope)
   Tree.of(children)
 }

@@ -1,0 +1,227 @@
+// Says which fields a Selection stands for, one path at a time. None of this is compiled.
+part of selection
+
+// Whether a selection has the plain field at this path, if the depth limit allows the path.
+pub spec fn Selection.selects(self, path: [Step]) -> Bool {
+  (@included.asks_for(path) or @included.falls_back_on(path)) and not @excluded.covers(path)
+}
+
+// Whether the picks name the field, or anything around it.
+pub spec fn Picks.covers(self, path: [Step]) -> Bool {
+  step = path.first() else return true
+  @extent is not :unnamed or (@fields.get(step.at) is some(inner) and inner.covers(path[1..]))
+}
+
+// Whether the picks name the field, or something around it that stands for it.
+pub spec fn Picks.asks_for(self, path: [Step]) -> Bool {
+  step = path.first() else return true
+  @extent is :everything
+    or (@extent is :each_field and are_defaults(path[1..]))
+    or (@extent is :defaults and are_defaults(path))
+    or (@fields.get(step.at) is some(inner) and inner.asks_for(path[1..]))
+}
+
+// Whether the field is among the defaults of a record in which nothing was chosen.
+pub spec fn Picks.falls_back_on(self, path: [Step]) -> Bool {
+  step = path.first() else return false
+  (@is_empty() and are_defaults(path))
+    or (@fields.get(step.at) is some(inner) and inner.falls_back_on(path[1..]))
+}
+
+// How picks are being turned into a tree. An inclusion may inherit its record's defaults.
+spec type Side = inclusion(Bool) | exclusion
+
+spec fn Picks.has(self, path: [Step], side: Side) -> Bool {
+  :inclusion(has_defaults) = side else return @covers(path)
+  @asks_for(path) or @falls_back_on(path) or (has_defaults and are_defaults(path))
+}
+
+spec fn stands_for(tree: Tree, picks: Picks, side: Side, layout: Layout, scope: Scope) -> Bool {
+  every path: FieldPath {
+    if is_plain_path(path.steps, layout, scope) and has_room(path.steps, scope) {
+      contains(tree, path.steps, layout, scope) == picks.has(path.steps, side)
+    }
+  }
+}
+
+// The same, for the child of the field at one position.
+spec fn child_stands_for(
+  child: Tree,
+  at: Int,
+  picks: Picks,
+  side: Side,
+  layout: Layout,
+  scope: Scope,
+) -> Bool {
+  opaque
+
+  every path: FieldPath {
+    if is_plain_path(path.steps, layout, scope)
+        and has_room(path.steps, scope)
+        and path.steps[0].at == at {
+      contains(child, path.steps[1..], layout, below(scope, path.steps[0]))
+        == picks.has(path.steps, side)
+    }
+  }
+}
+
+// The same, for the children of all the fields before position `end`.
+spec fn children_stand_for(
+  children: [Tree],
+  end: Int,
+  picks: Picks,
+  side: Side,
+  layout: Layout,
+  scope: Scope,
+) -> Bool {
+  every at, field in layout.fields_in(scope) {
+    if at < end and scope.has_room_for(field) {
+      layout.slots_before(scope, at) < children.size
+        and child_stands_for(
+          children[layout.slots_before(scope, at)],
+          at,
+          picks,
+          side,
+          layout,
+          scope,
+        )
+    }
+  }
+}
+
+proof fn whole_tree(tree: Tree, path: [Step], layout: Layout, scope: Scope) {
+  require tree is not :mixed(_)
+  claim contains(tree, path, layout, scope) == (tree is :everything and has_room(path, scope))
+
+  if path.first() is some(step) { whole_tree(tree, path[1..], layout, below(scope, step)) }
+}
+
+proof fn whole_trees(layout: Layout, scope: Scope) {
+  claim every path: FieldPath {
+    contains(:everything, path.steps, layout, scope) == has_room(path.steps, scope)
+      and not contains(:nothing, path.steps, layout, scope)
+  } by {
+    whole_tree(:everything, path.steps, layout, scope)
+    whole_tree(:nothing, path.steps, layout, scope)
+  }
+}
+
+// Whether a field is part of what its record's extent stands for.
+spec fn is_in_extent(picks: Picks, has_defaults: Bool, field: Field) -> Bool {
+  picks.extent is :each_field
+    or (field.is_default and (picks.extent is :defaults or picks.fields.is_empty() or has_defaults))
+}
+
+proof fn included_child(
+  child: Tree,
+  at: Size,
+  picks: Picks,
+  has_defaults: Bool,
+  layout: Layout,
+  scope: Scope,
+) {
+  require at < layout.fields_in(scope).size, picks.extent is not :everything
+
+  spec field = layout.fields_in(scope)[at]
+  spec is_covered = is_in_extent(picks, has_defaults, field)
+
+  require if not is_covered and not picks.fields.has(at) {
+    child is :nothing
+  } else if scope.inside(field) is some(inside) {
+    stands_for(child, picks.fields.get(at) else no_picks, :inclusion(is_covered), layout, inside)
+  } else {
+    child is :everything
+  }
+
+  claim child_stands_for(child, at, picks, :inclusion(has_defaults), layout, scope)
+
+  prove every path: FieldPath {
+    if is_plain_path(path.steps, layout, scope)
+        and has_room(path.steps, scope)
+        and path.steps[0].at == at {
+      contains(child, path.steps[1..], layout, below(scope, path.steps[0]))
+        == picks.has(path.steps, :inclusion(has_defaults))
+    }
+  } by {
+    spec rest = FieldPath { steps: path.steps[1..] }
+    spec inside = below(scope, path.steps[0])
+    whole_tree(:nothing, rest.steps, layout, inside)
+    prove path.steps[0].field == field and has_room(rest.steps, inside)
+    prove are_defaults(path.steps) == (field.is_default and are_defaults(rest.steps))
+    prove if field.record is none {
+      rest.steps.is_empty()
+    } else {
+      is_plain_path(rest.steps, layout, inside)
+    }
+  }
+
+  unfold child_stands_for(child, at, picks, :inclusion(has_defaults), layout, scope)
+}
+
+proof fn excluded_child(child: Tree, at: Size, picks: Picks, layout: Layout, scope: Scope) {
+  require at < layout.fields_in(scope).size, picks.extent is :unnamed
+
+  spec field = layout.fields_in(scope)[at]
+
+  require if picks.fields.get(at) is some(inner) {
+    if scope.inside(field) is some(inside) {
+      stands_for(child, inner, :exclusion, layout, inside)
+    } else {
+      child is :everything
+    }
+  } else {
+    child is :nothing
+  }
+
+  claim child_stands_for(child, at, picks, :exclusion, layout, scope)
+
+  prove every path: FieldPath {
+    if is_plain_path(path.steps, layout, scope)
+        and has_room(path.steps, scope)
+        and path.steps[0].at == at {
+      contains(child, path.steps[1..], layout, below(scope, path.steps[0]))
+        == picks.has(path.steps, :exclusion)
+    }
+  } by {
+    spec rest = FieldPath { steps: path.steps[1..] }
+    spec inside = below(scope, path.steps[0])
+    whole_tree(:nothing, rest.steps, layout, inside)
+    prove path.steps[0].field == field and has_room(rest.steps, inside)
+    prove if field.record is none {
+      rest.steps.is_empty()
+    } else {
+      is_plain_path(rest.steps, layout, inside)
+    }
+  }
+
+  unfold child_stands_for(child, at, picks, :exclusion, layout, scope)
+}
+
+proof fn record_of_children(
+  children: [Tree],
+  picks: Picks,
+  side: Side,
+  layout: Layout,
+  scope: Scope,
+) {
+  require children_stand_for(children, layout.fields_in(scope).size, picks, side, layout, scope)
+  claim every tree: Tree {
+    if every slot, child in children { child == child_of(tree, slot) } {
+      stands_for(tree, picks, side, layout, scope)
+    }
+  }
+
+  prove every tree: Tree, path: FieldPath {
+    if (every slot, child in children { child == child_of(tree, slot) })
+        and is_plain_path(path.steps, layout, scope)
+        and has_room(path.steps, scope) {
+      contains(tree, path.steps, layout, scope) == picks.has(path.steps, side)
+    }
+  } by {
+    spec at = path.steps[0].at
+    prove at < layout.fields_in(scope).size and scope.has_room_for(layout.fields_in(scope)[at])
+    spec child = children[layout.slots_before(scope, at)]
+    prove child_stands_for(child, at, picks, side, layout, scope)
+    unfold child_stands_for(child, at, picks, side, layout, scope)
+  }
+}
