@@ -81,3 +81,87 @@ pub proof fn same_layouts_read_alike(text: [u8], a: Layout, b: Layout, scope: Sc
     }))
   }
 }
+
+// A selection, as it's written. `a.b` and `a(b)` are both `inside`, and a comma is `both`.
+pub spec type Term =
+  | blank
+  | field(List<u8>)
+  | star
+  | stars
+  | preset(List<u8>)
+  | inside(List<u8>, Term)
+  | minus(Term)
+  | both(Term, Term)
+
+// A term that a text starts with, and the text that's left after it.
+pub spec data Reading { term: Term, rest: List<u8> }
+
+// Returns what a whole text says, or none if it doesn't follow the grammar.
+pub spec fn term_in(text: [u8]) -> Term? {
+  if after_space(text).is_empty() { return Term.blank }
+  list = try read_list(text)
+  if list.rest.is_empty() { list.term } else { none }
+}
+
+// list = item ("," item)*
+pub spec fn read_list(text: [u8]) -> Reading? {
+  decreases (text.size, 2)
+  claim if result is some(list) { list.rest.size <= text.size }
+
+  first = try read_item(text)
+  read_more(first.term, first.rest)
+}
+
+pub spec fn read_more(so_far: Term, text: [u8]) -> Reading? {
+  decreases (text.size, 0)
+  claim if result is some(list) { list.rest.size <= text.size }
+
+  rest = after_space(text)
+  if not rest.starts_with(",") { return Reading { term: so_far, rest } }
+  next = try read_item(rest[1..])
+  read_more(:both(so_far, next.term), next.rest)
+}
+
+// item = term | "-" term
+pub spec fn read_item(text: [u8]) -> Reading? {
+  decreases (text.size, 1)
+  claim if result is some(item) { item.rest.size <= text.size }
+
+  start = after_space(text)
+  if not start.starts_with("-") { return read_term(start) }
+  excluded = try read_term(start[1..])
+  Reading { term: :minus(excluded.term), rest: excluded.rest }
+}
+
+// term = "*" | "**" | "@" name | name | name "." term | name "(" list ")"
+pub spec fn read_term(text: [u8]) -> Reading? {
+  decreases (text.size, 0)
+  claim if result is some(term) { term.rest.size <= text.size }
+
+  start = after_space(text)
+  if start.starts_with("@") {
+    return Reading { term: :preset(first_name(start[1..])), rest: after_name(start[1..]) }
+  }
+
+  if start.starts_with("**") { return Reading { term: :stars, rest: start[2..] } }
+  if start.starts_with("*") { return Reading { term: :star, rest: start[1..] } }
+
+  name = first_name(start)
+  rest = after_space(after_name(start))
+  if name.is_empty() { return none }
+  if not rest.starts_with(".") and not rest.starts_with("(") {
+    return Reading { term: :field(name), rest }
+  }
+
+  inner = try if rest.starts_with(".") { read_term(rest[1..]) } else { read_group(rest[1..]) }
+  Reading { term: :inside(name, inner.term), rest: inner.rest }
+}
+
+pub spec fn read_group(text: [u8]) -> Reading? {
+  decreases (text.size, 3)
+  claim if result is some(group) { group.rest.size <= text.size }
+
+  list = try read_list(text)
+  rest = after_space(list.rest)
+  if rest.starts_with(")") { Reading { term: list.term, rest: rest[1..] } } else { none }
+}

@@ -1,8 +1,10 @@
 // What a selection names, before defaults and the depth limit are applied.
-part selection_rules
+part selection_rules, selection_proofs
 
 import ./declaration { Levels }
 import ./layout { Field, Layout, Scope }
+import ./meaning
+import ./notation { Term }
 import ./paths {
   FieldPath, Step, are_defaults, below, contains, has_room, is_plain_path, fit_fields,
   fitting_trees_are_alike, shape_of,
@@ -22,6 +24,9 @@ pub fn Selection.of(extent: Extent) -> Selection { Selection { included: Picks {
 
 // Adds what another selection of the same record names, where the depth limit leaves `levels`.
 pub fn Selection.add(edit self, take other: Selection, levels: Levels) {
+  claim is_merger(@included, old @included, other.included, levels)
+  claim is_merger(@excluded, old @excluded, other.excluded, levels)
+
   @included.add(take other.included, levels)
   @excluded.add(take other.excluded, levels)
 }
@@ -29,6 +34,8 @@ pub fn Selection.add(edit self, take other: Selection, levels: Levels) {
 // Returns the same selection as the enclosing record sees it. The field at `at` is included even if
 // its group has only exclusions.
 pub fn Selection.under(take self, at: Size) -> Selection {
+  claim result.is_under(at, self)
+
   var outer = Selection {}
   if not @excluded.is_empty() { outer.excluded.fields[at] = take @excluded }
   outer.included.fields[at] = take @included
@@ -38,6 +45,8 @@ pub fn Selection.under(take self, at: Size) -> Selection {
 // Returns a copy without the paths of more than `levels` names. Otherwise, presets that are nested
 // in each other could go deeper than the depth limit allows anything to recurse.
 pub fn Selection.cut(self, levels: Levels) -> Selection {
+  claim result.is_cut_from(self, levels)
+
   Selection { included: @included.cut(levels), excluded: @excluded.cut(levels) }
 }
 
@@ -77,10 +86,25 @@ fn wider(a: Extent, b: Extent) -> Extent {
 
 fn Picks.add(edit self, take other: Picks, levels: Levels) {
   decreases levels
+  claim is_merger(self, old self, other, levels)
 
   @extent = wider(@extent, other.extent)
   if levels == 0 { return }
+  spec entries = other.fields.entry_list()
+  spec var done = 0
   for at, inner in take other.fields {
+    invariant 0 <= done <= entries.size and every key: Size {
+      is_done = any entry in entries[..done] { entry.key == key }
+      is_merger_at(
+        @fields.get(key),
+        (old @fields).get(key),
+        if is_done { (old other.fields).get(key) } else { none },
+        levels,
+      )
+    }
+
+    prove done < entries.size and entries[done].key == at and identical(entries[done].value, inner)
+    spec done += 1
     if edit @fields.get(at) is some(known) {
       known.add(inner, levels - 1)
     } else {
@@ -91,6 +115,7 @@ fn Picks.add(edit self, take other: Picks, levels: Levels) {
 
 fn Picks.cut(self, levels: Levels) -> Picks {
   decreases levels
+  claim is_cut(result, self, levels)
 
   var kept = Picks { extent: @extent }
   if levels == 0 { return kept }

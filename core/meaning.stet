@@ -1,0 +1,75 @@
+// Says which fields a selection's text names, for the claims on parsing. It shares no code with the
+// parser, and none of it is compiled.
+import ./notation { Term }
+import ./paths { Step, are_defaults }
+
+// Whether a selection has the plain field at this path, if the depth limit allows the path.
+pub spec fn selects(term: Term, path: [Step]) -> Bool {
+  (asks_for(term, path) or falls_back_on(term, path)) and not excludes(term, path)
+}
+
+// Whether a "-" anywhere in the selection is followed by the field, or by something around it.
+pub spec fn excludes(term: Term, path: [Step]) -> Bool {
+  match term {
+    :minus(excluded) => covers(excluded, path)
+    :both(left, right) => excludes(left, path) or excludes(right, path)
+    :inside(name, inner) => starts_at(name, path) and excludes(inner, path[1..])
+    else => false
+  }
+}
+
+// Whether a term names the field, a record that it's in, or a wildcard above it.
+pub spec fn covers(term: Term, path: [Step]) -> Bool {
+  match term {
+    :field(name) => starts_at(name, path)
+    :star | :stars => true
+    :both(left, right) => covers(left, path) or covers(right, path)
+    :inside(name, inner) => starts_at(name, path) and covers(inner, path[1..])
+    else => false
+  }
+}
+
+// Whether an inclusion names the field. Under a name or a "*", that's only the defaults.
+pub spec fn asks_for(term: Term, path: [Step]) -> Bool {
+  match term {
+    :field(name) => starts_at(name, path) and are_defaults(path[1..])
+    :star => path.size > 0 and are_defaults(path[1..])
+    :stars => true
+    :both(left, right) => asks_for(left, path) or asks_for(right, path)
+    :inside(name, inner) => starts_at(name, path) and asks_for(inner, path[1..])
+    else => false
+  }
+}
+
+// Whether the field is among the defaults of a record that's opened with nothing but exclusions.
+pub spec fn falls_back_on(term: Term, path: [Step]) -> Bool {
+  any size in 0..path.size {
+    opens(term, path[..size]) and not chooses_in(term, path[..size]) and are_defaults(path[size..])
+  }
+}
+
+// Whether a record is named outside of any exclusion. The root always is.
+pub spec fn opens(term: Term, record: [Step]) -> Bool {
+  record.is_empty() or match term {
+    :field(name) => starts_at(name, record) and record.size == 1
+    :both(left, right) => opens(left, record) or opens(right, record)
+    :inside(name, inner) => starts_at(name, record) and opens(inner, record[1..])
+    else => false
+  }
+}
+
+// Whether an inclusion says what to take from a record. Its bare name chooses its defaults.
+pub spec fn chooses_in(term: Term, record: [Step]) -> Bool {
+  match term {
+    :field(name) => record.is_empty() or (starts_at(name, record) and record.size == 1)
+    :star | :stars => record.is_empty()
+    :both(left, right) => chooses_in(left, record) or chooses_in(right, record)
+    :inside(name, inner) =>
+      record.is_empty() or (starts_at(name, record) and chooses_in(inner, record[1..]))
+    else => false
+  }
+}
+
+pub spec fn starts_at(name: [u8], path: [Step]) -> Bool {
+  path.size > 0 and path[0].field.name == name
+}
