@@ -11,9 +11,10 @@ part laws
 
 import ./core/declaration
 import ./core/layout { Layout }
+import ./core/meaning
 import ./core/notation
 import ./core/parser { Presets }
-import ./core/selection { Selection }
+import ./core/selection as selections { Selection }
 import ./core/paths { FieldPath, shape_of }
 import ./core/printer
 import ./core/problem
@@ -36,34 +37,67 @@ pub fn nested(name: Str, record: Str) -> Field { Field { name, record } }
 // The record types of a service, as seen from one of them. Make it once, and use it for every
 // request.
 pub type Schema { layout: Frozen<Layout>, presets: Presets }
+  claim @presets.are_true(@layout)
 
 // Selections start at the type named `root`. `max_depth` is the most names that a path may have, so
 // `author.name` needs 2. It can be from 1 to 100. A preset may use the presets that come before it.
 pub fn Schema.new(types: [RecordType], root: Str, max_depth: Int, presets: [Preset] = []) -> Schema
     fails SchemaError {
   claim if succeeds { result.layout.is_declared_by(types, root, max_depth) }
+  claim if succeeds {
+    result.presets.definitions == meaning.definitions_of(presets, result.layout)
+  }
 
-  var schema = Schema { layout: Frozen.of(Layout.new(types, root, max_depth)), presets: Map() }
-  for preset in presets { schema.add_preset(preset) }
+  var schema = Schema { layout: Frozen.of(Layout.new(types, root, max_depth)), presets: Presets {} }
+  for done, preset in presets {
+    invariant schema.presets.definitions == meaning.definitions_of(presets[..done], schema.layout)
+
+    schema.add_preset(preset)
+  }
+
   schema
 }
 
 fn Schema.add_preset(edit self, preset: Preset) fails SchemaError {
+  claim if succeeds {
+    @presets.definitions == meaning.with_preset(old @presets.definitions, preset, @layout)
+  }
+
   scope = @layout.scope_of(preset.record) else fail :unknown_type(preset.record)
   member = Member { record: preset.record, name: preset.name }
   if not declaration.is_name(preset.name) { fail :invalid_name(member) }
-  if @presets.has((scope.record, preset.name)) { fail :duplicate_name(member) }
+  if @presets.selections.has((scope.record, preset.name)) { fail :duplicate_name(member) }
 
   selection = parser.parse(preset.selection, @layout, @presets, scope) catch e {
     fail :invalid_preset(member, e)
   }
 
-  @presets[(scope.record, preset.name)] = selection
+  @presets.selections[(scope.record, preset.name)] = selection
+  @presets.definitions = proof_only(meaning.with_preset(@presets.definitions, preset, @layout))
 }
 
 // Reads a client's selection. Blank text selects the defaults.
 pub fn Schema.parse(self, text: Str) -> Mask fails SelectionError {
-  claim if succeeds { identical(result.layout, @layout) }
+  spec written = @term_in(text)
+
+  claim if succeeds { identical(result.layout, @layout) and written is not none }
+
+  // A field that the text excludes is never wanted, wherever the exclusion is written.
+  claim if succeeds and written is some(term) {
+    every path: FieldPath {
+      if result.is_plain(path) and meaning.excludes(term, path.steps) { not result.has(path) }
+    }
+  }
+
+  // The mask has each field that the text selects within the depth limit, and no other.
+  claim if succeeds and written is some(term) {
+    every path: FieldPath {
+      if result.is_plain(path) {
+        result.has(path)
+          == (path.steps.size <= @layout.root.levels and meaning.selects(term, path.steps))
+      }
+    }
+  }
 
   selection = if parser.is_blank(text) {
     Selection {}
@@ -71,7 +105,31 @@ pub fn Schema.parse(self, text: Str) -> Mask fails SelectionError {
     parser.parse(text, @layout, @presets, @layout.root)
   }
 
+  proof selections.wildcards_mean(@layout, @layout.root)
+  prove every path: FieldPath {
+    if written is some(term)
+        and paths.is_plain_path(path.steps, @layout, @layout.root)
+        and path.steps.size <= @layout.root.levels {
+      selection.selects(path.steps) == meaning.selects(term, path.steps)
+    }
+  } by {
+    if written is some(term) {
+      selections.same_fields_as_term(selection, term, path, @layout, @layout.root)
+    }
+  }
+
   Mask { layout: @layout, tree: selection.resolve(@layout) }
+}
+
+// What a text says, with this schema's presets written out. It's none if the text breaks the
+// grammar.
+spec fn Schema.term_in(self, text: Str) -> notation.Term? {
+  meaning.expanded(
+    try notation.term_in(text),
+    Int(@layout.root.record),
+    @presets.definitions,
+    @layout,
+  )
 }
 
 // A set of a schema's fields. Masks that have the same fields are `==`.

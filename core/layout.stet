@@ -14,7 +14,10 @@ pub type Layout {
 }
   claim Int(@root.record) < @records.size and @root.levels >= 1
   claim any field in @records[Int(@root.record)].fields { field.depth <= @root.levels }
-  claim every _, id in @ids { Int(id) < @records.size }
+  claim @ids.size == @records.size
+  claim every at, entry in @ids.entry_list() {
+    entry.key == @records[at].name and Int(entry.value) == at
+  }
   claim every record in @records { is_linked(record, @records.size) }
   claim has_true_depths(@records, only_defaults: false)
   claim has_true_depths(@records, only_defaults: true)
@@ -232,6 +235,11 @@ fn signature_of(records: [Record]) -> Text {
 
 // Returns the scope of a selection that starts at the named type.
 pub fn Layout.scope_of(self, record: Str) -> Scope? {
+  claim if result is some(scope) {
+    scope.levels == @root.levels
+      and @records.find_where(it => it.name == record) == some(Int(scope.record))
+  }
+
   Scope { record: try @ids.get(record), levels: @root.levels }
 }
 

@@ -1,7 +1,53 @@
 // Says which fields a selection's text names, for the claims on parsing. It shares no code with the
 // parser, and none of it is compiled.
-import ./notation { Term }
+import ./declaration { Preset }
+import ./layout { Layout }
+import ./notation { Term, term_in }
 import ./paths { Step, are_defaults }
+
+// A preset of one record type, with the presets that it uses written out.
+pub spec data Definition { record: Int, name: List<u8>, term: Term }
+
+// What the declared presets say. Each may use those before it.
+pub spec fn definitions_of(presets: [Preset], layout: Layout) -> [Definition] {
+  preset = presets.last() else return []
+  with_preset(definitions_of(presets[..presets.size - 1], layout), preset, layout)
+}
+
+pub spec fn with_preset(earlier: [Definition], preset: Preset, layout: Layout) -> [Definition] {
+  record = layout.records.find_where(it => it.name == preset.record) else return earlier
+  term = term_in(preset.selection) else return earlier
+  earlier
+    + [Definition { record, name: preset.name, term: expanded(term, record, earlier, layout) }]
+}
+
+pub spec fn definition_of(record: Int, name: [u8], definitions: [Definition]) -> Term? {
+  last = definitions.last() else return none
+  if last.record == record and last.name == name { return last.term }
+  definition_of(record, name, definitions[..definitions.size - 1])
+}
+
+// Writes out the presets in a term, which is in the record type at this position.
+pub spec fn expanded(term: Term, record: Int, definitions: [Definition], layout: Layout) -> Term {
+  match term {
+    :preset(name) => definition_of(record, name, definitions) else term
+    :minus(inner) => :minus(expanded(inner, record, definitions, layout))
+    :both(left, right) => :both(
+      expanded(left, record, definitions, layout),
+      expanded(right, record, definitions, layout),
+    )
+    :inside(name, inner) => {
+      inside = type_of(name, record, layout) else return term
+      :inside(name, expanded(inner, inside, definitions, layout))
+    }
+    else => term
+  }
+}
+
+pub spec fn type_of(name: [u8], record: Int, layout: Layout) -> Int? {
+  fields = (try layout.records.get(record)).fields
+  Int(try fields[try fields.find_where(field => field.name == name)].record)
+}
 
 // Whether a selection has the plain field at this path, if the depth limit allows the path.
 pub spec fn selects(term: Term, path: [Step]) -> Bool {

@@ -100,7 +100,7 @@ pub spec data Reading { term: Term, rest: List<u8> }
 pub spec fn term_in(text: [u8]) -> Term? {
   if after_space(text).is_empty() { return Term.blank }
   list = try read_list(text)
-  if list.rest.is_empty() { list.term } else { none }
+  if after_space(list.rest).is_empty() { list.term } else { none }
 }
 
 // list = item ("," item)*

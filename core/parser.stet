@@ -3,18 +3,28 @@
 //     list = item ("," item)*
 //     item = term | "-" term
 //     term = "*" | "**" | "@" name | name | name "." term | name "(" list ")"
+part parser_rules
+
 import scan
 import ./declaration { name_enders, whitespace }
 import ./layout { Layout, RecordId, Scope }
-import ./notation { after_name, after_space, first_name, path_in }
+import ./meaning { Definition, definition_of, expanded }
+import ./notation {
+  Reading, Term, read_group, read_item, read_list, read_more, read_term, term_in, after_name,
+  after_space, first_name, path_in,
+}
 import ./paths { Step, has_room, route_of }
-import ./selection { Selection }
+import ./selection as selections { Selection }
 import ./problem { Member, Problem, SelectionError }
 
 // The presets that have been read so far, by record type and name.
-pub type Presets = Map<(RecordId, Text), Selection>
+pub data Presets {
+  selections: Map<(RecordId, Text), Selection> = Map(),
+  // What their texts say.
+  definitions: ProofOnly<List<Definition>> = proof_only([]),
+}
 
-const no_presets: Presets = Map()
+const no_presets = Presets {}
 
 type Parser {
   input: scan.Scanner,
@@ -24,14 +34,24 @@ type Parser {
 }
 
 // `Str.is_blank` would also accept a no-break space, which can be the name of a field.
-pub fn is_blank(text: Str) -> Bool { text.skip(0, whitespace) == text.size }
+pub fn is_blank(text: Str) -> Bool {
+  claim result == after_space(text).is_empty()
+
+  text.skip(0, whitespace) == text.size
+}
 
 pub fn parse(text: Str, layout: Layout, presets: Presets, scope: Scope) -> Selection
     fails SelectionError {
   proved require layout.has(scope)
+    and scope.levels <= layout.root.levels
+    and presets.are_true(layout)
+  claim if succeeds {
+    term_in(text) is some(term) and presets.reads_as(result, term, layout, scope)
+  }
 
   var parser = Parser { input: scan.new(text), layout, presets }
   selection = parser.list(scope)
+  proof blank_is_no_list(text)
   end = parser.next_offset()
   if parser.input.is_at_end() { return selection }
   if parser.input.eat(")") { fail parser.error(:unopened_group, end) }
@@ -89,40 +109,68 @@ pub fn parse_path(text: Str, layout: Layout) -> List<Size>? fails SelectionError
 
 // Each "." or "(" uses up a level, in at most four calls, and `term` fails when none is left.
 fn Parser.list(edit self, scope: Scope) -> Selection fails SelectionError {
-  proved require @layout.has(scope)
+  spec whole = read_list(old @input.rest)
+
+  proved require @can_read(scope)
   decreases 4 * scope.levels + 2
   claim @input.remaining() <= old @input.remaining()
+  claim if succeeds { @has_read(whole, result, scope) }
 
+  spec var so_far = term_of(read_item(@input.rest))
   var selection = @item(scope)
-  while @eat_token(",") { selection.add(@item(scope), scope.levels) }
+  while @eat_token(",") {
+    invariant identical(whole, read_more(so_far, @input.rest))
+      and @presets.reads_as(selection, so_far, @layout, scope)
+
+    spec written = term_of(read_item(@input.rest))
+    item = @item(scope)
+    spec (earlier, added) = (selection, item)
+    selection.add(item, scope.levels)
+    proof selections.sum_means(
+      selection,
+      earlier,
+      added,
+      @expanded(so_far, scope),
+      @expanded(written, scope),
+      @layout,
+      scope,
+    )
+    spec so_far = :both(so_far, written)
+  }
+
   selection
 }
 
 fn Parser.item(edit self, scope: Scope) -> Selection fails SelectionError {
-  proved require @layout.has(scope)
+  proved require @can_read(scope)
   decreases 4 * scope.levels + 1
   claim @input.remaining() <= old @input.remaining()
+  claim if succeeds { @has_read(read_item(old @input.rest), result, scope) }
 
   start = @next_offset()
   if not @input.eat("-") { return @term(scope) }
 
   // In `-author(*,-name)`, the name would have to come back, and an exclusion always wins.
   if @is_excluding { fail @error(:nested_exclusion, start) }
+  spec written = term_of(read_term(@input.rest))
   @is_excluding = true
   term = @term(scope)
   @is_excluding = false
+  proof selections.exclusion_means(term, @expanded(written, scope), @layout, scope)
   Selection { excluded: take term.included }
 }
 
 fn Parser.term(edit self, scope: Scope) -> Selection fails SelectionError {
-  proved require @layout.has(scope)
+  proved require @can_read(scope)
   decreases 4 * scope.levels
   claim @input.remaining() <= old @input.remaining()
+  claim if succeeds { @has_read(read_term(old @input.rest), result, scope) }
 
   start = @next_offset()
   if @input.eat("@") { return @preset(scope, start) }
   if @input.eat("*") {
     if scope.levels == 0 { fail @too_deep(start) }
+    proof selections.wildcards_mean(@layout, scope)
     return Selection.of(if @input.eat("*") { :everything } else { :each_field })
   }
 
@@ -131,37 +179,61 @@ fn Parser.term(edit self, scope: Scope) -> Selection fails SelectionError {
 
   field = @layout.record(scope).fields[at]
   opener = @next_offset()
-  if @input.eat(".") { return @term(@scope_inside(scope, at, opener)).under(at) }
-  if @input.eat("(") {
-    return @group(@scope_inside(scope, at, opener), opener).under(at)
+  is_dotted = @input.eat(".")
+  if is_dotted or @input.eat("(") {
+    inside = @scope_inside(scope, at, opener)
+    spec written = term_of(if is_dotted { read_term(@input.rest) } else { read_group(@input.rest) })
+    inner = if is_dotted { @term(inside) } else { @group(inside, opener) }
+    spec picked = inner
+    outer = inner.under(at)
+    proof selections.inside_means(outer, at, picked, @expanded(written, inside), @layout, scope)
+    return outer
   }
 
   // The client asked for this record by name, so it mustn't silently come out empty.
   if not @is_excluding and field.default_depth > scope.levels { fail @too_deep(start) }
-  Selection.of(:defaults).under(at)
+  named = Selection.of(:defaults).under(at)
+  proof selections.field_means(named, at, @layout, scope)
+  named
 }
 
 // Reads the name after the "@" at `start`, and returns what the preset's own text would give here.
 fn Parser.preset(edit self, scope: Scope, start: Size) -> Selection fails SelectionError {
-  proved require @layout.has(scope)
+  spec reading = Reading {
+    term: :preset(first_name(old @input.rest)),
+    rest: after_name(old @input.rest),
+  }
+
+  proved require @can_read(scope)
   claim @input.remaining() <= old @input.remaining()
+  claim if succeeds { @has_read(reading, result, scope) }
 
   name = @name()
-  preset = @presets.get((scope.record, name)) else {
+  preset = @presets.selections.get((scope.record, name)) else {
     member = Member { record: @layout.record(scope).name, name }
     fail @error(:unknown_preset(member), start)
   }
 
   if scope.levels == 0 { fail @too_deep(start) }
   if @is_excluding and not preset.excluded.is_empty() { fail @error(:nested_exclusion, start) }
-  preset.cut(scope.levels)
+  kept = preset.cut(scope.levels)
+  proof selections.cut_means(
+    kept,
+    preset,
+    @expanded(reading.term, scope),
+    @layout,
+    Scope { record: scope.record, levels: @layout.root.levels },
+    scope,
+  )
+  kept
 }
 
 // Reads the rest of a group whose "(" was at `opener`.
 fn Parser.group(edit self, scope: Scope, opener: Size) -> Selection fails SelectionError {
-  proved require @layout.has(scope)
+  proved require @can_read(scope)
   decreases 4 * scope.levels + 3
   claim @input.remaining() <= old @input.remaining()
+  claim if succeeds { @has_read(read_group(old @input.rest), result, scope) }
 
   selection = @list(scope)
   if @eat_token(")") { return selection }

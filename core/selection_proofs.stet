@@ -4,6 +4,8 @@ part of selection
 // Whether a selection names just what a term does, down to the depth limit. The term has no
 // presets.
 pub spec fn Selection.means(self, term: Term, layout: Layout, scope: Scope) -> Bool {
+  opaque
+
   every path: FieldPath {
     if paths.is_path(path.steps, layout, scope) and path.steps.size <= scope.levels {
       @agrees_on(path.steps, term, scope.levels)

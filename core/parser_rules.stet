@@ -1,0 +1,46 @@
+// The terms in which the parser's claims are written. None of this is compiled.
+part of parser
+
+// Whether each stored preset means what its text says.
+pub spec fn Presets.are_true(self, layout: Layout) -> Bool {
+  every key, selection in @selections {
+    definition_of(Int(key.0), key.1, @definitions) is some(term)
+      and selection.means(term, layout, Scope { record: key.0, levels: layout.root.levels })
+  }
+}
+
+// Whether a selection means what a term does, once these presets are written out in it.
+pub spec fn Presets.reads_as(
+  self,
+  selection: Selection,
+  term: Term,
+  layout: Layout,
+  scope: Scope,
+) -> Bool {
+  selection.means(expanded(term, Int(scope.record), @definitions, layout), layout, scope)
+}
+
+spec fn Parser.can_read(self, scope: Scope) -> Bool {
+  @layout.has(scope) and scope.levels <= @layout.root.levels and @presets.are_true(@layout)
+}
+
+// Whether the parser has stopped where the grammar does, with a selection that means what it read.
+spec fn Parser.has_read(self, reading: Reading?, selection: Selection, scope: Scope) -> Bool {
+  reading is some(found)
+    and @input.rest == found.rest
+    and @presets.reads_as(selection, found.term, @layout, scope)
+}
+
+spec fn Parser.expanded(self, term: Term, scope: Scope) -> Term {
+  expanded(term, Int(scope.record), @presets.definitions, @layout)
+}
+
+spec fn term_of(reading: Reading?) -> Term {
+  if reading is some(found) { found.term } else { :blank }
+}
+
+proof fn blank_is_no_list(text: [u8]) {
+  claim if after_space(text).is_empty() { read_list(text) is none }
+
+  prove if after_space(text).is_empty() { read_term(after_space(text)) is none }
+}
