@@ -1,6 +1,6 @@
 // Runs the largest inputs through the built package: megabytes of text, the highest depth limit,
 // and records with a thousand fields.
-import fieldmask { RecordType, Schema, nested, plain }
+import fieldmask { Preset, RecordType, Schema, nested, plain }
 
 fn check(is_right: Bool, what: Str) {
   if not is_right { panic("wrong answer for {what}") }
@@ -35,6 +35,24 @@ fn deepest() {
   check(false, "a million open groups")
 }
 
+// Each preset goes 99 records down and then uses the one before it, so their text is far too deep.
+fn deepest_presets() {
+  fields = [plain("id"), plain("secret"), nested("next", "Link")]
+  var presets: List<Preset> = [Preset { record: "Link", name: "0", selection: "id" }]
+  for n in 1..=1000 {
+    selection = "{"*,-secret,next(".repeat(99)}@{n - 1}{")".repeat(99)}"
+    presets.push(Preset { record: "Link", name: "{n}", selection })
+  }
+
+  schema = Schema.new([RecordType { name: "Link", fields }], "Link", 100, presets)
+  mask = schema.parse("**,@1000,{"next.".repeat(50)}@1000")
+  for depth in 0..=100 {
+    record = "next.".repeat(depth)
+    check(mask.wants("{record}id") == (depth < 100), "the fields of deep presets")
+    check(not mask.wants("{record}secret"), "the exclusions of deep presets")
+  }
+}
+
 fn widest() {
   names = List.filled_by(1000, n => "f{n}")
   fields = names.map(name => plain(name)) + [nested("next", "Row")]
@@ -45,5 +63,6 @@ fn widest() {
 
 fn main() {
   deepest()
+  deepest_presets()
   widest()
 }
