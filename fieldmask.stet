@@ -49,11 +49,7 @@ pub fn Schema.new(types: [RecordType], root: Str, max_depth: Int, presets: [Pres
   }
 
   var schema = Schema { layout: Frozen.of(Layout.new(types, root, max_depth)), presets: Presets {} }
-  for done, preset in presets {
-    invariant schema.presets.definitions == meaning.definitions_of(presets[..done], schema.layout)
-
-    schema.add_preset(preset)
-  }
+  for preset in presets { schema.add_preset(preset) }
 
   schema
 }
@@ -105,7 +101,6 @@ pub fn Schema.parse(self, text: Str) -> Mask fails SelectionError {
     parser.parse(text, @layout, @presets, @layout.root)
   }
 
-  proof selections.wildcards_mean(@layout, @layout.root)
   prove every path: FieldPath {
     if written is some(term)
         and paths.is_plain_path(path.steps, @layout, @layout.root)

@@ -52,14 +52,12 @@ pub proof fn intersections_want_nothing_more(asked: Mask, allowed: Mask, path: S
 
   if asked.intersect(allowed) returns both
       and notation.path_in(path, both.layout, both.layout.root) is some(steps) {
-    notation.same_layouts_read_alike(path, both.layout, asked.layout, asked.layout.root)
     notation.same_layouts_read_alike(path, asked.layout, allowed.layout, asked.layout.root)
     if both.has(FieldPath { steps }) {
       spec inner = FieldPath {
         steps: paths.plain_field_under(both.tree, steps, both.layout, both.layout.root),
       }
 
-      prove asked.is_plain(inner) and asked.has(inner) and allowed.has(inner)
       paths.contains_records_above(asked.tree, steps, inner.steps, asked.layout, asked.layout.root)
       paths.contains_records_above(
         allowed.tree, steps, inner.steps, allowed.layout, allowed.layout.root,

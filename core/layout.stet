@@ -63,18 +63,7 @@ pub fn Layout.new(types: [RecordType], root: Str, max_depth: Int) -> Layout fail
   if default_depths[Int(root_id)] > max_depth { fail :empty_defaults(root) }
 
   spec linked = records
-  for at, edit record in records {
-    invariant records.size == linked.size
-    invariant every i in 0..records.size {
-      if i < at {
-        has_depths_from(records[i], linked[i], depths, default_depths)
-      } else {
-        identical(records[i], linked[i])
-      }
-    }
-
-    record.set_depths(depths, default_depths)
-  }
+  for edit record in records { record.set_depths(depths, default_depths) }
 
   proof set_depths_are_true(records, linked, depths, default_depths, false)
   proof set_depths_are_true(records, linked, depths, default_depths, true)
@@ -92,8 +81,6 @@ fn ids_of(types: [RecordType]) -> Map<Text, RecordId> fails SchemaError {
 
   var ids = Map<Text, RecordId>()
   for at, declared in types {
-    invariant ids.size == at and finds_types(ids, types[..at])
-
     if ids.has(declared.name) { fail :duplicate_type(declared.name) }
     ids[declared.name] = RecordId(at)
   }
@@ -145,7 +132,6 @@ fn link(
 
   defaults = declared.defaults else return record
   for done, name in defaults {
-    invariant record.fields.size == declared.fields.size and is_linked(record, types.size)
     invariant every i, linked in record.fields {
       is_field_declared_as(linked, declared.fields[i], types)
         and linked.is_default == defaults[..done].has(linked.name)
@@ -216,9 +202,7 @@ fn signature_of(records: [Record]) -> Text {
   claim result == spelling(records)
 
   var out = ""
-  for done, record in records {
-    invariant out == spelling(records[..done])
-
+  for record in records {
     out.add("({record.name.size} {record.name}")
     spec start = out
     for at, field in record.fields {

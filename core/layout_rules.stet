@@ -178,14 +178,6 @@ proof fn search_goes_on(
   }
 
   claim are_least_below(next, depth + 1, records, only_defaults)
-
-  prove every field: Field {
-    if known_depth(field, depths) is some(known) {
-      known <= depth and known_depth(field, next) == some(known)
-    } else {
-      known_depth(field, next) is not some(known) or known == depth + 1
-    }
-  }
 }
 
 spec fn has_depths_from(
@@ -232,7 +224,6 @@ proof fn defaults_are_no_nearer(records: [Record], id: Int, at: Int) {
 
   claim field.depth <= field.default_depth
 
-  prove has_true_depth(field, records, false) and has_true_depth(field, records, true)
   if field.record is some(inner)
       and records[Int(inner)].fields.find_where(it => field.default_depth == 1 + it.default_depth)
         is some(next) {
@@ -247,7 +238,4 @@ pub proof fn Layout.names_are_unique(self, scope: Scope, at: Int) {
 
   claim every other, field in fields { (field.name == fields[at].name) == (other == at) }
   claim fields.find_where(field => field.name == fields[at].name) == some(at)
-
-  spec entries = @records[Int(scope.record)].positions.entry_list()
-  prove every other, field in fields { entries[other].key == field.name }
 }

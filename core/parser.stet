@@ -51,7 +51,6 @@ pub fn parse(text: Str, layout: Layout, presets: Presets, scope: Scope) -> Selec
 
   var parser = Parser { input: scan.new(text), layout, presets }
   selection = parser.list(scope)
-  proof blank_is_no_list(text)
   end = parser.next_offset()
   if parser.input.is_at_end() { return selection }
   if parser.input.eat(")") { fail parser.error(:unopened_group, end) }

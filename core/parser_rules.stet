@@ -38,9 +38,3 @@ spec fn Parser.expanded(self, term: Term, scope: Scope) -> Term {
 spec fn term_of(reading: Reading?) -> Term {
   if reading is some(found) { found.term } else { :blank }
 }
-
-proof fn blank_is_no_list(text: [u8]) {
-  claim if after_space(text).is_empty() { read_list(text) is none }
-
-  prove if after_space(text).is_empty() { read_term(after_space(text)) is none }
-}

@@ -17,8 +17,6 @@ proof fn same_contents(tree: Tree, path: [Step], a: Layout, b: Layout, scope: Sc
   require a.is_same_as(b)
   claim contains(tree, path, a, scope) == contains(tree, path, b, scope)
 
-  prove a.fields_in(scope) == b.fields_in(scope)
-
   if path.first() is some(step) {
     same_contents(
       child_of(tree, a.slots_before(scope, step.at)),
@@ -157,11 +155,6 @@ pub proof fn combination_by_paths(
     path_follows_route(tree, path.steps, layout, root)
     path_follows_route(left, path.steps, layout, root)
     path_follows_route(right, path.steps, layout, root)
-    spec route = Route { steps: route_of(path.steps, layout, root) }
-    prove if has_room(path.steps, root) {
-      holds(tree, route.steps)
-        == keeps(operation, holds(left, route.steps), holds(right, route.steps))
-    }
   }
 }
 
@@ -186,8 +179,6 @@ pub proof fn within_by_paths(subset: Tree, whole: Tree, layout: Layout) {
     } by {
       path_follows_route(subset, path.steps, layout, root)
       path_follows_route(whole, path.steps, layout, root)
-      spec route = Route { steps: route_of(path.steps, layout, root) }
-      prove holds(whole, route.steps)
     }
   }
 
@@ -213,10 +204,7 @@ pub proof fn room_goes_by_length(path: [Step], layout: Layout, scope: Scope) {
     path[0].field.depth <= path.size and has_room(path, scope) == (path.size <= scope.levels)
   }
 
-  if path.first() is some(step) {
-    prove has_true_depth(step.field, layout.records, false)
-    room_goes_by_length(path[1..], layout, below(scope, step))
-  }
+  if path.first() is some(step) { room_goes_by_length(path[1..], layout, below(scope, step)) }
 }
 
 pub proof fn fitting_trees_are_alike(left: Tree, right: Tree, layout: Layout, scope: Scope) {

@@ -27,8 +27,6 @@ fn write_fields(edit out: Text, tree: Tree, layout: Layout, scope: Scope) {
   start = out.size
   var slot = 0
   for at, field in fields {
-    invariant slot == layout.slots_before(scope, at)
-
     if not scope.has_room_for(field) { continue }
 
     proof field_has_slot(layout, scope, at, fields.size)

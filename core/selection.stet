@@ -135,8 +135,6 @@ fn Picks.to_include(self, layout: Layout, scope: Scope, inherited: Extent = :unn
   claim fits(result, shape_of(layout, scope))
   claim stands_for(result, self, side, layout, scope)
 
-  proof whole_trees(layout, scope)
-
   // A record that's wanted, with nothing chosen inside it, gets its defaults.
   extent = wider(@extent, if @fields.is_empty() { :defaults } else { inherited })
   if extent is :everything { return :everything }
@@ -144,7 +142,6 @@ fn Picks.to_include(self, layout: Layout, scope: Scope, inherited: Extent = :unn
   var children = List<Tree>()
   for at, field in layout.record(scope).fields {
     invariant fit_fields(children, layout, scope, at)
-    invariant children_stand_for(children, at, self, side, layout, scope)
 
     if not scope.has_room_for(field) { continue }
 
@@ -180,7 +177,6 @@ fn Picks.to_exclude(self, layout: Layout, scope: Scope) -> Tree {
   var children = List<Tree>()
   for at, field in layout.record(scope).fields {
     invariant fit_fields(children, layout, scope, at)
-    invariant children_stand_for(children, at, self, :exclusion, layout, scope)
 
     if not scope.has_room_for(field) { continue }
 

@@ -90,14 +90,6 @@ proof fn merger_on(path: [Step], merged: Picks, a: Picks, b: Picks, levels: Int)
         and b.fields.get(step.at) is some(right) {
       merger_on(path[1..], both, left, right, levels - 1)
     }
-  } else {
-    if levels > 0 {
-      prove every at: Size {
-        merged.fields.has(at) == (a.fields.has(at) or b.fields.has(at))
-      }
-
-      prove merged.fields.is_empty() == (a.fields.is_empty() and b.fields.is_empty())
-    }
   }
 }
 
@@ -111,11 +103,6 @@ proof fn cut_on(path: [Step], kept: Picks, whole: Picks, levels: Int) {
   if path.first() is some(step) {
     if kept.fields.get(step.at) is some(part) and whole.fields.get(step.at) is some(inner) {
       cut_on(path[1..], part, inner, levels - 1)
-    }
-  } else {
-    if levels > 0 {
-      prove every at: Size { kept.fields.has(at) == whole.fields.has(at) }
-      prove kept.fields.is_empty() == whole.fields.is_empty()
     }
   }
 }
@@ -209,15 +196,6 @@ pub proof fn field_means(outer: Selection, at: Size, layout: Layout, scope: Scop
 
   layout.names_are_unique(scope, at)
   prove outer.included.fields.has(at)
-  prove every path: FieldPath {
-    if paths.is_path(path.steps, layout, scope) and path.steps.size <= scope.levels {
-      outer.agrees_on(path.steps, term, scope.levels)
-    }
-  } by {
-    if path.steps.first() is some(step) {
-      prove meaning.starts_at(layout.fields_in(scope)[at].name, path.steps) == (step.at == at)
-    }
-  }
 }
 
 pub proof fn inside_means(
@@ -241,15 +219,6 @@ pub proof fn inside_means(
   prove every path: FieldPath {
     if paths.is_path(path.steps, layout, scope) and path.steps.size <= scope.levels {
       outer.agrees_on(path.steps, :inside(field.name, term), scope.levels)
-    }
-  } by {
-    if path.steps.first() is some(step) {
-      prove meaning.starts_at(field.name, path.steps) == (step.at == at)
-      if step.at == at {
-        spec rest = FieldPath { steps: path.steps[1..] }
-        prove inner.agrees_on(rest.steps, term, scope.levels - 1)
-        prove ends_plain(path.steps) == ends_plain(rest.steps)
-      }
     }
   }
 }
@@ -278,7 +247,6 @@ proof fn falls_back_at(picks: Picks, path: [Step], size: Int) {
   claim picks.falls_back_on(path)
 
   if size > 0 and picks.fields.get(path[0].at) is some(inner) {
-    prove path[..size][1..] == path[1..][..size - 1] and path[size..] == path[1..][size - 1..]
     falls_back_at(inner, path[1..], size - 1)
   }
 }
@@ -289,7 +257,6 @@ proof fn start_of_path(path: [Step], size: Int, layout: Layout, scope: Scope) {
   claim paths.is_path(path[..size], layout, scope)
 
   if size > 0 {
-    prove path[..size][1..] == path[1..][..size - 1]
     start_of_path(path[1..], size - 1, layout, below(scope, path[0]))
   }
 }

@@ -101,7 +101,6 @@ proof fn whole_trees(layout: Layout, scope: Scope) {
     contains(:everything, path.steps, layout, scope) == has_room(path.steps, scope)
       and not contains(:nothing, path.steps, layout, scope)
   } by {
-    whole_tree(:everything, path.steps, layout, scope)
     whole_tree(:nothing, path.steps, layout, scope)
   }
 }
@@ -146,16 +145,7 @@ proof fn included_child(
     spec rest = FieldPath { steps: path.steps[1..] }
     spec inside = below(scope, path.steps[0])
     whole_tree(:nothing, rest.steps, layout, inside)
-    prove path.steps[0].field == field and has_room(rest.steps, inside)
-    prove are_defaults(path.steps) == (field.is_default and are_defaults(rest.steps))
-    prove if field.record is none {
-      rest.steps.is_empty()
-    } else {
-      is_plain_path(rest.steps, layout, inside)
-    }
   }
-
-  unfold child_stands_for(child, at, picks, :inclusion(has_defaults), layout, scope)
 }
 
 proof fn excluded_child(child: Tree, at: Size, picks: Picks, layout: Layout, scope: Scope) {
@@ -186,15 +176,7 @@ proof fn excluded_child(child: Tree, at: Size, picks: Picks, layout: Layout, sco
     spec rest = FieldPath { steps: path.steps[1..] }
     spec inside = below(scope, path.steps[0])
     whole_tree(:nothing, rest.steps, layout, inside)
-    prove path.steps[0].field == field and has_room(rest.steps, inside)
-    prove if field.record is none {
-      rest.steps.is_empty()
-    } else {
-      is_plain_path(rest.steps, layout, inside)
-    }
   }
-
-  unfold child_stands_for(child, at, picks, :exclusion, layout, scope)
 }
 
 proof fn record_of_children(
@@ -209,19 +191,5 @@ proof fn record_of_children(
     if every slot, child in children { child == child_of(tree, slot) } {
       stands_for(tree, picks, side, layout, scope)
     }
-  }
-
-  prove every tree: Tree, path: FieldPath {
-    if (every slot, child in children { child == child_of(tree, slot) })
-        and is_plain_path(path.steps, layout, scope)
-        and has_room(path.steps, scope) {
-      contains(tree, path.steps, layout, scope) == picks.has(path.steps, side)
-    }
-  } by {
-    spec at = path.steps[0].at
-    prove at < layout.fields_in(scope).size and scope.has_room_for(layout.fields_in(scope)[at])
-    spec child = children[layout.slots_before(scope, at)]
-    prove child_stands_for(child, at, picks, side, layout, scope)
-    unfold child_stands_for(child, at, picks, side, layout, scope)
   }
 }

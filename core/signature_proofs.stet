@@ -50,33 +50,18 @@ spec fn has_words(fields: [Field]) -> Bool {
   every field in fields { is_word(field.name) }
 }
 
-proof fn same_start(a: [u8], after_a: [u8], b: [u8], after_b: [u8]) {
-  require a + after_a == b + after_b, a.size == b.size
-  claim a == b and after_a == after_b
-}
-
 // Each lemma named `one_…` says that if two equal texts start with that part, then the parts are
 // the same, and so is what follows them.
 proof fn one_word(a: [u8], after_a: [u8], b: [u8], after_b: [u8]) {
   require a + after_a == b + after_b, is_word(a), is_word(b), ends_word(after_a), ends_word(after_b)
   claim a == b and after_a == after_b
-
-  if a.size < b.size { prove (a + after_a)[a.size] == b[a.size] }
-  if b.size < a.size { prove (b + after_b)[b.size] == a[b.size] }
-  same_start(a, after_a, b, after_b)
 }
-
-proof fn number_is_word(n: Int) { claim is_word(signed_decimal(n)) }
 
 proof fn one_number(a: Int, after_a: [u8], b: Int, after_b: [u8]) {
   require signed_decimal(a) + after_a == signed_decimal(b) + after_b,
     ends_word(after_a),
     ends_word(after_b)
   claim a == b and after_a == after_b
-
-  number_is_word(a)
-  number_is_word(b)
-  one_word(signed_decimal(a), after_a, signed_decimal(b), after_b)
 }
 
 proof fn one_field(a: Field, after_a: [u8], b: Field, after_b: [u8]) {
@@ -86,20 +71,8 @@ proof fn one_field(a: Field, after_a: [u8], b: Field, after_b: [u8]) {
 
   spec tail_a = default_spelling(a) + after_a
   spec tail_b = default_spelling(b) + after_b
-  same_start(
-    [','],
-    a.name + (link_spelling(a) + tail_a),
-    [','],
-    b.name + (link_spelling(b) + tail_b),
-  )
   one_word(a.name, link_spelling(a) + tail_a, b.name, link_spelling(b) + tail_b)
-  prove (a.record is none) == (b.record is none)
-  if a.record is some(x) and b.record is some(y) {
-    same_start(['.'], signed_decimal(Int(x)) + tail_a, ['.'], signed_decimal(Int(y)) + tail_b)
-    one_number(Int(x), tail_a, Int(y), tail_b)
-  }
-
-  prove tail_a == tail_b
+  if a.record is some(x) and b.record is some(y) { one_number(Int(x), tail_a, Int(y), tail_b) }
 }
 
 proof fn fields_start(fields: [Field], after: [u8]) {
@@ -108,10 +81,6 @@ proof fn fields_start(fields: [Field], after: [u8]) {
   claim ends_record(fields_spelling(fields) + after) == fields.is_empty()
   claim if not fields.is_empty() {
     fields_spelling(fields) == field_spelling(fields[0]) + fields_spelling(fields[1..])
-  }
-
-  if not fields.is_empty() {
-    prove fields_spelling(fields) == field_spelling(fields[0]) + fields_spelling(fields[1..])
   }
 }
 
@@ -124,7 +93,6 @@ proof fn one_field_list(a: [Field], after_a: [u8], b: [Field], after_b: [u8]) {
   fields_start(b, after_b)
   if not a.is_empty() {
     fields_start(a[1..], after_a)
-    fields_start(b[1..], after_b)
     one_field(a[0], fields_spelling(a[1..]) + after_a, b[0], fields_spelling(b[1..]) + after_b)
     one_field_list(a[1..], after_a, b[1..], after_b)
   }
@@ -135,17 +103,6 @@ proof fn one_record(a: Record, after_a: [u8], b: Record, after_b: [u8]) {
   require has_words(a.fields), has_words(b.fields), ends_record(after_a), ends_record(after_b)
   claim a.name == b.name and are_same_fields(a.fields, b.fields) and after_a == after_b
 
-  spec tail_a = fields_spelling(a.fields) + after_a
-  spec tail_b = fields_spelling(b.fields) + after_b
-  same_start(
-    ['('],
-    signed_decimal(a.name.size) + ([' '] + (a.name + tail_a)),
-    ['('],
-    signed_decimal(b.name.size) + ([' '] + (b.name + tail_b)),
-  )
-  one_number(a.name.size, [' '] + (a.name + tail_a), b.name.size, [' '] + (b.name + tail_b))
-  same_start([' '], a.name + tail_a, [' '], b.name + tail_b)
-  same_start(a.name, tail_a, b.name, tail_b)
   one_field_list(a.fields, after_a, b.fields, after_b)
 }
 
@@ -153,10 +110,6 @@ proof fn records_start(records: [Record]) {
   claim ends_record(spelling(records)) and spelling(records).is_empty() == records.is_empty()
   claim if not records.is_empty() {
     spelling(records) == record_spelling(records[0]) + spelling(records[1..])
-  }
-
-  if not records.is_empty() {
-    prove spelling(records) == record_spelling(records[0]) + spelling(records[1..])
   }
 }
 
@@ -167,7 +120,6 @@ proof fn one_record_list(a: [Record], b: [Record]) {
   claim are_same_records(a, b)
 
   records_start(a)
-  records_start(b)
   if not a.is_empty() {
     records_start(a[1..])
     records_start(b[1..])
@@ -186,8 +138,6 @@ proof fn no_deeper(a: [Record], b: [Record], id: Int, at: Int, only_defaults: Bo
   claim a[id].fields[at].least_depth(only_defaults) <= b[id].fields[at].least_depth(only_defaults)
 
   spec field = b[id].fields[at]
-  prove has_true_depth(field, b, only_defaults)
-    and has_true_depth(a[id].fields[at], a, only_defaults)
   if field.record is some(inner)
       and b[Int(inner)].fields.find_where(
         it => is_followed(it, only_defaults)
@@ -204,9 +154,10 @@ proof fn same_record(a: Layout, b: Layout, id: Int) {
   prove every at in 0..a.records[id].fields.size {
     a.records[id].fields[at] == b.records[id].fields[at]
   } by {
+    // Each depth is no greater than the other layout's, so they're equal.
     no_deeper(a.records, b.records, id, at, false)
-    no_deeper(a.records, b.records, id, at, true)
     no_deeper(b.records, a.records, id, at, false)
+    no_deeper(a.records, b.records, id, at, true)
     no_deeper(b.records, a.records, id, at, true)
   }
 }

@@ -49,10 +49,8 @@ proof fn children_combine(
         == keeps(operation, holds(left, route.steps), holds(right, route.steps))
     }
   } by {
-    prove route.steps.size > 0 and shape.fields.size == children.size
     spec at = route.steps[0]
     spec rest = Route { steps: route.steps[1..] }
-    prove fits(child_of(left, at), shape.fields[at]) and fits(child_of(right, at), shape.fields[at])
     prove holds(children[at], rest.steps) == keeps(
       operation,
       holds(child_of(left, at), rest.steps),
@@ -66,7 +64,5 @@ proof fn children_combine(
     prove every at in 0..children.size {
       fits(child_of(left, at), shape.fields[at]) and fits(child_of(right, at), shape.fields[at])
     }
-
-    prove every at in 0..children.size { fits(children[at], shape.fields[at]) }
   }
 }
