@@ -36,7 +36,8 @@ SPEC.md is a short brief. These are the readings that were chosen, and the owner
 - An empty group, a stray comma, and a group after a wildcard or a preset are errors.
 - Only the first mistake is reported. A group that's never closed is reported at its `(`.
 - Naming a record is an error if the depth limit leaves no room for any of its defaults. Excluding
-  that record is allowed.
+  that record is allowed. It's left out with no error if its group has only exclusions, or if a
+  preset that names it is used too far down.
 - `wants` answers false for a real path that's past the depth limit.
 - A schema is refused if some type's defaults never reach a plain field, or if the root's don't
   within the depth limit. A blank preset is refused too.

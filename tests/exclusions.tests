@@ -1,4 +1,6 @@
+import fieldmask { SelectionError }
 import ./blog { blog, standard }
+import ./world { boxes }
 
 test "the spec's example" {
   expect standard("id,author(name),comments(*,-email)")
@@ -44,6 +46,11 @@ test "excluding part of a record doesn't ask for the rest of it" {
 
 test "a record with no room under the depth limit can still be excluded" {
   expect standard("author(*,-posts)", max_depth: 2) == "author(id,name,email)"
+}
+
+test "a record with only exclusions is left out if its defaults have no room" {
+  expect boxes(3).schema().parse("a,box") fails SelectionError { problem: :too_deep(3), .. }
+  expect boxes(3).schema().parse("a,box(-node)").text() == "a"
 }
 
 test "a selection that leaves nothing prints as one that reads back as nothing" {
