@@ -75,15 +75,38 @@ record that has records inside it prints as `**`, and the empty mask prints as `
 the same mask under the same schema, so it makes a good cache key.
 
 ## What's proved, and what's tested
-A mask is a tree of field positions. For any two trees of the same record, and calls that return,
-it's proved that:
-- `intersect`, `union` and `without` give exactly the plain fields that are in both, in either, or in
-  just the first.
-- `is_subset_of` is true exactly when every plain field of the first is in the second.
-- Those four calls fail only when the schemas compare as different.
-- Two trees are equal exactly when they have the same plain fields.
+These are proved for every schema, text and mask:
+- **An exclusion wins wherever it's written,** in any order, in a group, in a preset, or in a preset
+  that another one uses.
+- **A parsed mask has just the plain fields that its text selects** within the depth limit, by the
+  table above. Text that breaks the grammar is never accepted. The grammar and its meaning are
+  written out for the prover in core/notation.stet and core/meaning.stet.
+- **A schema has the types, defaults and presets that you declared.**
+- **`wants` answers by those fields.** It fails only for text that isn't a path of the schema. It
+  wants a record exactly when it wants some plain field inside, and never wants a path that's longer
+  than the depth limit.
+- **`intersect`, `union` and `without` are exact.** They give the plain fields that are in both, in
+  either, or in just the first. An intersection wants no field or record that either mask doesn't.
+- **`is_subset_of`, `==` and `is_empty` go by the plain fields alone,** so selections that name the
+  same fields give equal masks.
+- **Combining masks fails exactly when their schemas differ** in their types, fields, defaults, root
+  or depth limit.
+- **No call panics or loops forever,** and each recursion has a bounded depth.
 
-The rest is only tested: parsing, exclusions, defaults, wildcards, presets, the depth limit, error
-positions, `wants`, comparing schemas, printing, and that a parsed tree matches its schema. Besides
-examples, generated selections are compared with a model that keeps plain sets of paths.
-test/large.stet runs selections of 5 MB and a depth of 100. Indexes are checked at run time.
+The proofs stop here:
+- They're about the selections and declarations that are accepted. That the right ones are accepted
+  is only tested, and so is each error's problem and position.
+- Printing is proved not to crash. That equal masks print identically, and that the text reads back,
+  are only tested.
+- The claims and the parser share the lists of which characters are whitespace and which end a name,
+  so those are only tested.
+- Time and memory aren't bounded. Recursive defaults that double with each level can use up either.
+- `==` on masks is Stet's own comparison, which the proof against panics doesn't cover. It's tested
+  at the highest depth limit, as is the stack that the other calls need.
+- Some indexes are still checked at run time, though it's proved that the checks pass. Stet doesn't
+  carry that proof over to a program that says `must not panic` itself, so use
+  `must only panic explicitly` there.
+
+The tests generate record types, presets and selections, and compare the masks with a model that
+keeps plain sets of paths. They plant each kind of mistake at each point of those selections, and
+expect its exact position. test/large.stet runs selections of 5 MB and a depth of 100.

@@ -37,12 +37,14 @@ pub fn nested(name: Str, record: Str) -> Field { Field { name, record } }
 // The record types of a service, as seen from one of them. Make it once, and use it for every
 // request.
 pub type Schema { layout: Frozen<Layout>, presets: Presets }
+  // Each stored preset means what its text says.
   claim @presets.are_true(@layout)
 
 // Selections start at the type named `root`. `max_depth` is the most names that a path may have, so
 // `author.name` needs 2. It can be from 1 to 100. A preset may use the presets that come before it.
 pub fn Schema.new(types: [RecordType], root: Str, max_depth: Int, presets: [Preset] = []) -> Schema
     fails SchemaError {
+  // The schema has the types and presets that were declared, and no others.
   claim if succeeds { result.layout.is_declared_by(types, root, max_depth) }
   claim if succeeds {
     result.presets.definitions == meaning.definitions_of(presets, result.layout)

@@ -12,8 +12,10 @@ pub type Layout {
   signature: Text,
   pub readonly root: Scope,
 }
+  // The root exists, and the depth limit leaves room for something in it.
   claim Int(@root.record) < @records.size and @root.levels >= 1
   claim any field in @records[Int(@root.record)].fields { field.depth <= @root.levels }
+  // Each type and field can be found by its name, and all that's worked out from them is right.
   claim @ids.size == @records.size
   claim every at, entry in @ids.entry_list() {
     entry.key == @records[at].name and Int(entry.value) == at
@@ -245,8 +247,8 @@ pub fn Layout.slot(self, scope: Scope, at: Size) -> Size? {
   fields[..at].count(field => scope.has_room_for(field))
 }
 
-// Returns the scope inside one of this scope's fields, or none if that's a plain field.
-// Past the depth limit, no levels are left.
+// Returns the scope inside one of this scope's fields, or none if that's a plain field. Past the
+// depth limit, no levels are left.
 pub fn Scope.inside(self, field: Field) -> Scope? {
   Scope { record: try field.record, levels: max(@levels - 1, 0) }
 }

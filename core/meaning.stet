@@ -1,5 +1,5 @@
-// Says which fields a selection's text names, for the claims on parsing. It shares no code with the
-// parser, and none of it is compiled.
+// Says which fields a selection's text names, for the claims on parsing. None of this is compiled.
+// Keep it apart from the parser and from Selection, or one slip would change both.
 import ./declaration { Preset }
 import ./layout { Layout }
 import ./notation { Term, term_in }

@@ -1,4 +1,4 @@
-// Says what a text means, for the parser's claims. None of this is compiled.
+// The grammar of paths and selections, for the parser's claims. None of this is compiled.
 import ./declaration { name_enders, whitespace }
 import ./layout { Layout, Scope }
 import ./paths { Step, below, is_path }

@@ -10,8 +10,8 @@ import ./declaration { name_enders, whitespace }
 import ./layout { Layout, RecordId, Scope }
 import ./meaning { Definition, definition_of, expanded }
 import ./notation {
-  Reading, Term, read_group, read_item, read_list, read_more, read_term, term_in, after_name,
-  after_space, first_name, path_in,
+  Reading, Term, after_name, after_space, first_name, path_in, read_group, read_item, read_list,
+  read_more, read_term, term_in,
 }
 import ./paths { Step, has_room, route_of }
 import ./selection as selections { Selection }

@@ -3,9 +3,9 @@ part path_proofs
 
 import ./layout { Field, Layout, Scope, has_true_depth }
 import ./tree {
-  Operation, Route, Shape, Tree, are_alike, stays_inside, child_of,
-  different_trees_differ_in_a_field, fits, holds, is_combination, is_within, keeps,
-  leads_to_plain_field, path_where_they_differ,
+  Operation, Route, Shape, Tree, are_alike, child_of, different_trees_differ_in_a_field, fits,
+  holds, is_combination, is_within, keeps, leads_to_plain_field, path_where_they_differ,
+  stays_inside,
 }
 
 // One name of a path: a field, and the position at which its type declares it.

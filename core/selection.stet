@@ -6,8 +6,8 @@ import ./layout { Field, Layout, Scope }
 import ./meaning
 import ./notation { Term }
 import ./paths {
-  FieldPath, Step, are_defaults, below, contains, has_room, is_plain_path, fit_fields,
-  fitting_trees_are_alike, shape_of,
+  FieldPath, Step, are_defaults, below, contains, fit_fields, fitting_trees_are_alike, has_room,
+  is_plain_path, shape_of,
 }
 import ./tree { Tree, child_of, combine, fits }
 
@@ -89,7 +89,10 @@ fn Picks.add(edit self, take other: Picks, levels: Levels) {
   claim is_merger(self, old self, other, levels)
 
   @extent = wider(@extent, other.extent)
+
+  // As in `cut`, what's past the depth limit makes no difference to a mask.
   if levels == 0 { return }
+
   spec entries = other.fields.entry_list()
   spec var done = 0
   for at, inner in take other.fields {
