@@ -1,6 +1,8 @@
 // A few bytes of a selection can stand for a great many fields. A test that takes too many steps
 // fails, so these also check that the answers come promptly.
 import fieldmask { RecordType, Schema, nested, plain }
+import random
+import ./world { World, draw_worlds }
 
 test "a tree whose fields are all defaults is wanted whole, at any depth limit" {
   fields = [plain("op"), nested("left", "Expr"), nested("right", "Expr")]
@@ -9,4 +11,18 @@ test "a tree whose fields are all defaults is wanted whole, at any depth limit" 
   expect schema.parse(each("", "*")).text() == "**"
   expect schema.parse("left").text() == "left(**)"
   expect schema.parse("-left").text() == "op,right(**)"
+}
+
+test "where every field is a default, a name means all that's under it" (seed: u32) {
+  var rng = random.new(seed)
+  for drawn in draw_worlds(edit rng) {
+    types = drawn.types.map(it => RecordType { ..it, defaults: it.fields.map(field => field.name) })
+    world = World { ..drawn, types, max_depth: 10 + rng.below(91) }
+    schema = world.schema()
+    expect schema.parse("") == schema.parse("**") and schema.parse("*") == schema.parse("**")
+    for field in world.record(world.root).fields {
+      if field.record is none { continue }
+      expect schema.parse(field.name) == schema.parse("{field.name}.**")
+    }
+  }
 }
