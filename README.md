@@ -66,9 +66,9 @@ error, while wildcards, defaults and presets just stop there.
 | `a == b`, `a.is_subset_of(b)`, `mask.is_empty()` | Compare masks by their fields. |
 | `mask.text()`, `"{mask}"` | Prints the standard form. |
 
-A type that lists no `defaults` has its plain fields as defaults. Defaults may be recursive, and are
-then written out down to the depth limit, so a type with two default fields of its own type doubles
-the size of a mask with each level. A preset may use the presets that are declared before it.
+A type that lists no `defaults` has its plain fields as defaults. Defaults may be recursive. Unless
+every field under a record is a default, they're then written out down to the depth limit, so a type
+with two default fields of its own type doubles the size of a mask with each level. A preset may use the presets that are declared before it.
 
 The standard form has the fields in their declared order, in groups, with no spaces. A wholly wanted
 record that has records inside it prints as `**`, and the empty mask prints as `-*`. It reads back as

@@ -10,6 +10,8 @@ pub type Layout {
   pub readonly records: List<Record>,
   ids: Map<Text, RecordId>,
   signature: Text,
+  // For each record, whether its defaults are all that it has, however far down.
+  is_whole: List<Bool>,
   pub readonly root: Scope,
 }
   // The root exists, and the depth limit leaves room for something in it.
@@ -24,6 +26,7 @@ pub type Layout {
   claim has_true_depths(@records, only_defaults: false)
   claim has_true_depths(@records, only_defaults: true)
   claim @signature == spelling(@records)
+  claim marks_whole_defaults(@is_whole, @records)
 
 // Layouts are compared each time that two masks are. Comparing one text is far quicker than
 // walking every field of a large schema.
@@ -75,7 +78,8 @@ pub fn Layout.new(types: [RecordType], root: Str, max_depth: Int) -> Layout fail
   }
 
   signature = signature_of(records)
-  Layout { records, ids, signature, root: Scope { record: root_id, levels: max_depth } }
+  is_whole = find_whole(records)
+  Layout { records, ids, signature, is_whole, root: Scope { record: root_id, levels: max_depth } }
 }
 
 fn ids_of(types: [RecordType]) -> Map<Text, RecordId> fails SchemaError {
@@ -198,6 +202,36 @@ fn Record.set_depths(edit self, depths: [Int], default_depths: [Int]) {
   }
 }
 
+// Returns, for each record, whether no path from it meets a field that isn't a default.
+fn find_whole(records: [Record]) -> List<Bool> {
+  proved require every record in records { is_linked(record, records.size) }
+  claim marks_whole_defaults(result, records)
+
+  var is_whole = List.filled(records.size, true)
+  loop {
+    decreases is_whole.count(it => it)
+
+    spec marked = is_whole.count(it => it)
+    var has_changed = false
+    for at, record in records {
+      invariant is_whole.count(it => it) <= marked - if has_changed { 1 } else { 0 }
+
+      if is_whole[at] and not record.fields.all(field => is_whole_default(field, is_whole)) {
+        is_whole[at] = false
+        has_changed = true
+      }
+    }
+
+    if not has_changed { return is_whole }
+  }
+}
+
+fn is_whole_default(field: Field, is_whole: [Bool]) -> Bool {
+  proved require field.record is not some(id) or Int(id) < is_whole.size
+
+  field.is_default and (field.record is not some(inner) or is_whole[Int(inner)])
+}
+
 // Spells out all that was declared. A field's name can't hold the punctuation that's used here. A
 // type's name can, so its size comes first.
 fn signature_of(records: [Record]) -> Text {
@@ -233,6 +267,13 @@ pub fn Layout.record(self, scope: Scope) -> read Record {
   proved require @has(scope)
 
   @records[scope.record]
+}
+
+// Whether the defaults of this scope's record are everything in it.
+pub fn Layout.has_whole_defaults(self, scope: Scope) -> Bool {
+  proved require @has(scope)
+
+  @is_whole[Int(scope.record)]
 }
 
 // Whether a field has anything to select here. A Tree has a child for just the fields that do.

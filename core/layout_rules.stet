@@ -106,6 +106,18 @@ pub spec fn has_true_depth(field: Field, records: [Record], only_defaults: Bool)
     }
 }
 
+// Whether each marked record has only default fields, which lead only to marked records.
+spec fn marks_whole_defaults(is_whole: [Bool], records: [Record]) -> Bool {
+  is_whole.size == records.size and every at, record in records {
+    if is_whole[at] {
+      every field in record.fields {
+        field.is_default
+          and (field.record is not some(id) or (Int(id) < is_whole.size and is_whole[Int(id)]))
+      }
+    }
+  }
+}
+
 // A field's depth, given the depths of the records.
 spec fn depth_by(field: Field, depths: [Int]) -> Int {
   if field.record is some(id) and Int(id) < depths.size { 1 + depths[Int(id)] } else { 1 }

@@ -142,6 +142,12 @@ fn Picks.to_include(self, layout: Layout, scope: Scope, inherited: Extent = :unn
   extent = wider(@extent, if @fields.is_empty() { :defaults } else { inherited })
   if extent is :everything { return :everything }
 
+  // Recursive defaults can have far too many paths to visit.
+  if extent is :defaults and layout.has_whole_defaults(scope) {
+    proof whole_defaults(layout, scope)
+    return :everything
+  }
+
   var children = List<Tree>()
   for at, field in layout.record(scope).fields {
     invariant fit_fields(children, layout, scope, at)

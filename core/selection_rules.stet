@@ -105,6 +105,22 @@ proof fn whole_trees(layout: Layout, scope: Scope) {
   }
 }
 
+proof fn whole_default_path(path: [Step], layout: Layout, scope: Scope) {
+  require layout.has(scope), layout.has_whole_defaults(scope), paths.is_path(path, layout, scope)
+  claim are_defaults(path)
+
+  if path.size > 1 { whole_default_path(path[1..], layout, below(scope, path[0])) }
+}
+
+proof fn whole_defaults(layout: Layout, scope: Scope) {
+  require layout.has(scope), layout.has_whole_defaults(scope)
+  claim every path: FieldPath {
+    if is_plain_path(path.steps, layout, scope) { are_defaults(path.steps) }
+  } by {
+    whole_default_path(path.steps, layout, scope)
+  }
+}
+
 // Whether a field is part of what its record's extent stands for.
 spec fn is_in_extent(picks: Picks, has_defaults: Bool, field: Field) -> Bool {
   picks.extent is :each_field
