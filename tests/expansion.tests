@@ -26,3 +26,25 @@ test "where every field is a default, a name means all that's under it" (seed: u
     }
   }
 }
+
+// A user's defaults lead back to a user in two ways, and leave out the e-mail address.
+fn tracker_types() -> List<RecordType> {
+  [
+    RecordType { name: "Issue", fields: [plain("id"), nested("assignee", "User")] },
+    RecordType {
+      name: "User",
+      fields: [plain("name"), plain("email"), nested("manager", "User"), nested("team", "Team")],
+      defaults: ["name", "manager", "team"],
+    },
+    RecordType {
+      name: "Team",
+      fields: [plain("name"), nested("lead", "User")],
+      defaults: ["name", "lead"],
+    },
+  ]
+}
+
+test "a schema is refused if naming one record would use up the memory" {
+  expect Schema.new(tracker_types(), "Issue", 20).parse("assignee").wants("assignee.team.lead.name")
+  expect Schema.new(tracker_types(), "Issue", each(35, 100)) fails _
+}
