@@ -48,3 +48,14 @@ test "a schema is refused if naming one record would use up the memory" {
   expect Schema.new(tracker_types(), "Issue", 20).parse("assignee").wants("assignee.team.lead.name")
   expect Schema.new(tracker_types(), "Issue", each(35, 100)) fails _
 }
+
+test "under any schema that's accepted, one name or star gives a mask of a sane size" (seed: u32) {
+  var rng = random.new(seed)
+  for drawn in draw_worlds(edit rng) {
+    world = World { ..drawn, max_depth: 10 + rng.below(91) }
+    schema = world.schema() catch _ { continue }
+    for text in ["", "*"] + world.record(world.root).fields.map(field => field.name) {
+      expect schema.parse(text).text().size < 2_000_000
+    }
+  }
+}
