@@ -13,6 +13,9 @@ SPEC.md is a short brief. These are the readings that were chosen, and the owner
   "wherever it is written". Use `union` to add to a mask regardless of how it was written.
 - **What does the depth limit count?** The names in a path, whether or not their types are recursive.
 - **Where is "a group under a field that has no children"?** At the `(`, or at the `.` of a path.
+- **May a schema be refused for the size of its defaults?** Yes, past `max_expansion`, since any
+  client could otherwise use up the memory with one name. Taking every schema would need a standard
+  form that prints a bare name for a record's defaults, and a notation for all but the defaults.
 
 ## Rules that must always hold
 1. A field that I excluded is never wanted, wherever I wrote the exclusion.
@@ -23,6 +26,7 @@ SPEC.md is a short brief. These are the readings that were chosen, and the owner
    what it's allowed to see.
 5. No mask wants a path that's longer than the depth limit.
 6. A mistake in a selection is an error at its exact position, and never a crash or a guess.
+7. No record that a client can name has defaults that take more than `max_expansion` fields.
 
 ## Other rules
 - Groups under the same field are merged before defaults apply, so `author(-id),author(email)` is
@@ -41,5 +45,7 @@ SPEC.md is a short brief. These are the readings that were chosen, and the owner
 - `wants` answers false for a real path that's past the depth limit.
 - A schema is refused if some type's defaults never reach a plain field, or if the root's don't
   within the depth limit. A blank preset is refused too.
+- `max_expansion` counts all the fields of each record that's written out, default or not, apart
+  from those that the depth limit has no room for. Types that no client can reach aren't counted.
 - Masks from two `Schema.new` calls can be combined if the types, their order, the root and the
-  depth limit are the same. Presets may differ.
+  depth limit are the same. Presets and `max_expansion` may differ.

@@ -59,16 +59,21 @@ error, while wildcards, defaults and presets just stop there.
 ## The calls
 | Call | What it does |
 |-|-|
-| `Schema.new(types, root, max_depth, presets)` | Checks your declarations, or fails with a `SchemaError`. Make one for each root type, at startup. |
+| `Schema.new(types, root, max_depth, presets, max_expansion)` | Checks your declarations, or fails with a `SchemaError`. Make one for each root type, at startup. |
 | `schema.parse(text)` | Returns a mask, or fails with a `SelectionError`, which has a `problem`, a byte `offset`, a `line` and a `column`. It prints as `column 11: User has no field 'nmae'`. |
 | `mask.wants(path)` | Says whether a field, or any part of a record, is wanted. It fails if the schema has no such path. |
 | `a.intersect(b)`, `a.union(b)`, `a.without(b)` | Combine masks, or fail with `DifferentSchemas`. |
 | `a == b`, `a.is_subset_of(b)`, `mask.is_empty()` | Compare masks by their fields. |
 | `mask.text()`, `"{mask}"` | Prints the standard form. |
 
-A type that lists no `defaults` has its plain fields as defaults. Defaults may be recursive. Unless
-every field under a record is a default, they're then written out down to the depth limit, so a type
-with two default fields of its own type doubles the size of a mask with each level. A preset may use the presets that are declared before it.
+A type that lists no `defaults` has its plain fields as defaults. A preset may use the presets that
+are declared before it.
+
+Defaults may be recursive, and are then written out down to the depth limit. A type with two default
+fields of its own type doubles in size with each level, so `Schema.new` fails if one record's
+defaults would take more than `max_expansion` fields, which is 100,000 unless you set it. To fit,
+lower `max_depth`, or take a recursive field out of the defaults. A record under which every field
+is a default costs nothing, at any depth.
 
 The standard form has the fields in their declared order, in groups, with no spaces. A wholly wanted
 record that has records inside it prints as `**`, and the empty mask prints as `-*`. It reads back as
@@ -100,7 +105,7 @@ The proofs stop here:
   are only tested.
 - The claims and the parser share the lists of which characters are whitespace and which end a name,
   so those are only tested.
-- Time and memory aren't bounded. Recursive defaults that double with each level can use up either.
+- Nothing is proved about time or memory. That `max_expansion` is enforced is only tested.
 - `==` on masks is Stet's own comparison, which the proof against panics doesn't cover. It's tested
   at the highest depth limit, as is the stack that the other calls need.
 - Some indexes are still checked at run time, though it's proved that the checks pass. Stet doesn't

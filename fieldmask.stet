@@ -10,6 +10,7 @@ must terminate
 part laws
 
 import ./core/declaration
+import ./core/expansion
 import ./core/layout { Layout }
 import ./core/meaning
 import ./core/notation
@@ -42,8 +43,14 @@ pub type Schema { layout: Frozen<Layout>, presets: Presets }
 
 // Selections start at the type named `root`. `max_depth` is the most names that a path may have, so
 // `author.name` needs 2. It can be from 1 to 100. A preset may use the presets that come before it.
-pub fn Schema.new(types: [RecordType], root: Str, max_depth: Int, presets: [Preset] = []) -> Schema
-    fails SchemaError {
+// `max_expansion` is the most fields that one record's defaults may take to write out.
+pub fn Schema.new(
+  types: [RecordType],
+  root: Str,
+  max_depth: Int,
+  presets: [Preset] = [],
+  max_expansion: Size = 100_000,
+) -> Schema fails SchemaError {
   // The schema has the types and presets that were declared, and no others.
   claim if succeeds { result.layout.is_declared_by(types, root, max_depth) }
   claim if succeeds {
@@ -51,6 +58,7 @@ pub fn Schema.new(types: [RecordType], root: Str, max_depth: Int, presets: [Pres
   }
 
   var schema = Schema { layout: Frozen.of(Layout.new(types, root, max_depth)), presets: Presets {} }
+  expansion.check(schema.layout, max_expansion)
   for preset in presets { schema.add_preset(preset) }
 
   schema

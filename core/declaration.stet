@@ -28,6 +28,7 @@ pub type SchemaError =
   | duplicate_name(Member)
   | unknown_default(Member)
   | empty_defaults(Text)
+  | defaults_too_large(Text, Size)
   | invalid_preset(Member, SelectionError)
 
 SchemaError is Shown {
@@ -40,6 +41,8 @@ SchemaError is Shown {
       :duplicate_name(it) => "'{it.name}' is declared twice in {it.record}"
       :unknown_default(it) => "the default '{it.name}' isn't a field of {it.record}"
       :empty_defaults(name) => "the defaults of {name} reach no plain field within max_depth"
+      :defaults_too_large(name, limit) =>
+        "the defaults of {name} expand past max_expansion, {limit} fields, within max_depth"
       :invalid_preset(it, error) => "in the preset @{it.name} of {it.record}, {error}"
     }
   }

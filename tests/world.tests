@@ -32,7 +32,7 @@ pub fn World.leaves_of(self, field: Field, path: [Text], only_defaults: Bool) ->
   @leaves(record, path + [field.name], only_defaults)
 }
 
-fn is_default(record: RecordType, field: Field) -> Bool {
+pub fn is_default(record: RecordType, field: Field) -> Bool {
   if record.defaults is some(names) { names.has(field.name) } else { field.record is none }
 }
 
