@@ -86,6 +86,8 @@ These are proved for every schema, text and mask:
 - **A parsed mask has just the plain fields that its text selects** within the depth limit, by the
   table above. Text that breaks the grammar is never accepted. The grammar and its meaning are
   written out for the prover in core/notation.stet and core/meaning.stet.
+- **An unknown field or preset is never accepted,** even in an exclusion, and nor is a group or a
+  dot under a plain field.
 - **A schema has the types, defaults and presets that you declared.**
 - **`wants` answers by those fields.** It fails only for text that isn't a path of the schema. It
   wants a record exactly when it wants some plain field inside, and never wants a path that's longer

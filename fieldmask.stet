@@ -88,6 +88,11 @@ pub fn Schema.parse(self, text: Str) -> Mask fails SelectionError {
 
   claim if succeeds { identical(result.layout, @layout) and written is not none }
 
+  // A typing mistake is never passed over. In an exclusion, it would leave the real field wanted.
+  claim if succeeds and written is some(term) {
+    meaning.is_known(term, Int(@layout.root.record), @layout)
+  }
+
   // A field that the text excludes is never wanted, wherever the exclusion is written.
   claim if succeeds and written is some(term) {
     every path: FieldPath {

@@ -49,6 +49,21 @@ pub spec fn type_of(name: [u8], record: Int, layout: Layout) -> Int? {
   Int(try fields[try fields.find_where(field => field.name == name)].record)
 }
 
+// Whether a term, with its presets written out, names only fields that their types have and goes
+// inside only records. A preset that's still there wasn't declared.
+pub spec fn is_known(term: Term, record: Int, layout: Layout) -> Bool {
+  match term {
+    :blank | :star | :stars => true
+    :preset(_) => false
+    :field(name) => layout.records.get(record) is some(declared)
+      and any field in declared.fields { field.name == name }
+    :inside(name, inner) =>
+      type_of(name, record, layout) is some(inside) and is_known(inner, inside, layout)
+    :minus(inner) => is_known(inner, record, layout)
+    :both(left, right) => is_known(left, record, layout) and is_known(right, record, layout)
+  }
+}
+
 // Whether a selection has the plain field at this path, if the depth limit allows the path.
 pub spec fn selects(term: Term, path: [Step]) -> Bool {
   (asks_for(term, path) or falls_back_on(term, path)) and not excludes(term, path)

@@ -8,7 +8,7 @@ part parser_rules
 import scan
 import ./declaration { name_enders, whitespace }
 import ./layout { Layout, RecordId, Scope }
-import ./meaning { Definition, definition_of, expanded }
+import ./meaning { Definition, definition_of, expanded, is_known }
 import ./notation {
   Reading, Term, after_name, after_space, first_name, path_in, read_group, read_item, read_list,
   read_more, read_term, term_in,

@@ -1,15 +1,17 @@
 // The terms in which the parser's claims are written. None of this is compiled.
 part of parser
 
-// Whether each stored preset means what its text says.
+// Whether each stored preset has only known names, and means what its text says.
 pub spec fn Presets.are_true(self, layout: Layout) -> Bool {
   every key, selection in @selections {
     definition_of(Int(key.0), key.1, @definitions) is some(term)
+      and is_known(term, Int(key.0), layout)
       and selection.means(term, layout, Scope { record: key.0, levels: layout.root.levels })
   }
 }
 
-// Whether a selection means what a term does, once these presets are written out in it.
+// Whether a term has only known names, and a selection means what it does, once these presets are
+// written out in it.
 pub spec fn Presets.reads_as(
   self,
   selection: Selection,
@@ -17,7 +19,8 @@ pub spec fn Presets.reads_as(
   layout: Layout,
   scope: Scope,
 ) -> Bool {
-  selection.means(expanded(term, Int(scope.record), @definitions, layout), layout, scope)
+  written = expanded(term, Int(scope.record), @definitions, layout)
+  is_known(written, Int(scope.record), layout) and selection.means(written, layout, scope)
 }
 
 spec fn Parser.can_read(self, scope: Scope) -> Bool {
