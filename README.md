@@ -20,7 +20,7 @@ fn main() {
 
   presets = [Preset { record: "User", name: "contact", selection: "name,email" }]
   schema = Schema.new(types, root: "Post", max_depth: 2, presets: presets)
-  allowed = schema.parse("**,-author.email")
+  allowed = schema.parse("id,title,author.name")
 
   // For each request:
   asked = schema.parse("author(@contact),id") catch e { return Console.print("400 {e}") }
