@@ -16,6 +16,13 @@ SPEC.md is a short brief. These are the readings that were chosen, and the owner
 - **May a schema be refused for the size of its defaults?** Yes, past `max_expansion`, since any
   client could otherwise use up the memory with one name. Taking every schema would need a standard
   form that prints a bare name for a record's defaults, and a notation for all but the defaults.
+- **Should a service be able to hide a type's field everywhere?** It can't, since an exclusion covers
+  one path. `**,-author.email` still has `author.posts.author.email`.
+- **Is `page(-total)` an error where a bare `page` is past the depth limit?** No, the record is
+  silently left out. An error would tell the client why, but would also refuse
+  `page(-items),page.total`, unless it waited until the groups were merged.
+- **Should `parse` limit its own work?** It doesn't, so the service has to limit the text's length.
+  A preset is copied each time that it's named, and its size has no limit.
 
 ## Rules that must always hold
 1. A field that I excluded is never wanted, wherever I wrote the exclusion.
@@ -44,7 +51,8 @@ SPEC.md is a short brief. These are the readings that were chosen, and the owner
   preset that names it is used too far down.
 - `wants` answers false for a real path that's past the depth limit.
 - A schema is refused if some type's defaults never reach a plain field, or if the root's don't
-  within the depth limit. A blank preset is refused too.
+  within the depth limit. So is one with a preset that's blank, or whose own text goes past that
+  limit.
 - `max_expansion` counts all the fields of each record that's written out, default or not, apart
   from those that the depth limit has no room for. Types that no client can reach aren't counted.
 - Masks from two `Schema.new` calls can be combined if the types, their order, the root and the

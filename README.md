@@ -75,6 +75,10 @@ defaults would take more than `max_expansion` fields, which is 100,000 unless yo
 lower `max_depth`, or take a recursive field out of the defaults. A record under which every field
 is a default costs nothing, at any depth.
 
+**Limit the length of a client's text.** Each name, `*` or preset in it is written out, so the work
+is the text's length times the size of your records, defaults and presets. With defaults that only
+just fit `max_expansion`, 6 KB of text can take 400 MB.
+
 The standard form has the fields in their declared order, in groups, with no spaces. A wholly wanted
 record that has records inside it prints as `**`, and the empty mask prints as `-*`. It reads back as
 the same mask under the same schema, so it makes a good cache key.
@@ -97,12 +101,13 @@ These are proved for every schema, text and mask:
 - **`is_subset_of`, `==` and `is_empty` go by the plain fields alone,** so selections that name the
   same fields give equal masks.
 - **Combining masks fails exactly when their schemas differ** in their types, fields, defaults, root
-  or depth limit.
+  or depth limit, or in the order of their types or fields.
 - **No call panics or loops forever,** and each recursion has a bounded depth.
 
 The proofs stop here:
-- They're about the selections and declarations that are accepted. That the right ones are accepted
-  is only tested, and so is each error's problem and position.
+- They're about the selections and declarations that are accepted. That valid ones are accepted is
+  only tested, and so is each error's problem and position. So is refusing a name that's past the
+  depth limit, or an exclusion inside another.
 - Printing is proved not to crash. That equal masks print identically, and that the text reads back,
   are only tested.
 - The claims and the parser share the lists of which characters are whitespace and which end a name,
@@ -116,4 +121,5 @@ The proofs stop here:
 
 The tests generate record types, presets and selections, and compare the masks with a model that
 keeps plain sets of paths. They plant each kind of mistake at each point of those selections, and
-expect its exact position. test/large.stet runs selections of 5 MB and a depth of 100.
+expect its exact position. They check `max_expansion` against a slow count, and try recursive
+defaults at depth limits up to 100. test/large.stet runs selections of 5 MB and a depth of 100.
