@@ -12,8 +12,6 @@ type Expansion = fields(Size) | too_large(Text)
 pub fn check(layout: Layout, limit: Size) fails SchemaError {
   var expansions = List<Expansion>.filled(layout.records.size, :fields(0))
   for levels in 1..=layout.root.levels {
-    invariant expansions.size == layout.records.size
-
     expansions = List.filled_by(layout.records.size, at => {
       expansion_of(layout, Scope { record: RecordId(at), levels }, expansions, limit)
     })
