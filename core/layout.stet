@@ -208,13 +208,14 @@ fn find_whole(records: [Record]) -> List<Bool> {
   claim marks_whole_defaults(result, records)
 
   var is_whole = List.filled(records.size, true)
-  loop {
-    decreases is_whole.count(it => it)
 
-    spec marked = is_whole.count(it => it)
+  // Each pass unmarks a record, or else is the last.
+  for pass in 0..records.size {
+    invariant is_whole.count(it => it) <= records.size - pass
+
     var has_changed = false
     for at, record in records {
-      invariant is_whole.count(it => it) <= marked - if has_changed { 1 } else { 0 }
+      invariant is_whole.count(it => it) <= records.size - pass - if has_changed { 1 } else { 0 }
 
       if is_whole[at] and not record.fields.all(field => is_whole_default(field, is_whole)) {
         is_whole[at] = false
@@ -222,8 +223,10 @@ fn find_whole(records: [Record]) -> List<Bool> {
       }
     }
 
-    if not has_changed { return is_whole }
+    if not has_changed { break }
   }
+
+  is_whole
 }
 
 fn is_whole_default(field: Field, is_whole: [Bool]) -> Bool {
