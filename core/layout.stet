@@ -208,9 +208,8 @@ fn find_whole(records: [Record]) -> List<Bool> {
   claim marks_whole_defaults(result, records)
 
   var is_whole = List.filled(records.size, true)
-
-  // Each pass unmarks a record, or else is the last.
   for pass in 0..records.size {
+    // Each pass but the last unmarks a record, so this many passes are enough.
     invariant is_whole.count(it => it) <= records.size - pass
 
     var has_changed = false
