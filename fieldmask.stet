@@ -110,6 +110,17 @@ pub fn Schema.parse(self, text: Str) -> Mask fails SelectionError {
     }
   }
 
+  // A record that the text itself names, and that starts from its defaults, has room for some.
+  claim if succeeds and written is some(term) and notation.term_in(text) is some(own) {
+    every record: FieldPath {
+      if paths.is_path(record.steps, @layout, @layout.root)
+          and meaning.opens(own, record.steps)
+          and not meaning.includes_in(term, record.steps) {
+        paths.has_room_for_defaults(record.steps, @layout.root.levels)
+      }
+    }
+  }
+
   selection = if parser.is_blank(text) {
     Selection {}
   } else {

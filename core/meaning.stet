@@ -131,6 +131,17 @@ pub spec fn chooses_in(term: Term, record: [Step]) -> Bool {
   }
 }
 
+// Whether a record has anything but exclusions inside it. Its bare name puts nothing there.
+pub spec fn includes_in(term: Term, record: [Step]) -> Bool {
+  match term {
+    :field(_) | :star | :stars => record.is_empty()
+    :both(left, right) => includes_in(left, record) or includes_in(right, record)
+    :inside(name, inner) =>
+      record.is_empty() or (starts_at(name, record) and includes_in(inner, record[1..]))
+    else => false
+  }
+}
+
 pub spec fn starts_at(name: [u8], path: [Step]) -> Bool {
   path.size > 0 and path[0].field.name == name
 }

@@ -47,6 +47,11 @@ pub spec fn has_room(path: [Step], scope: Scope) -> Bool {
   scope.has_room_for(step.field) and has_room(path[1..], below(scope, step))
 }
 
+// Whether `levels` names are enough to follow a path, and then defaults as far as a plain field.
+pub spec fn has_room_for_defaults(path: [Step], levels: Int) -> Bool {
+  path.size == 0 or path.size - 1 + path[path.size - 1].field.default_depth <= levels
+}
+
 // The children of a Tree that a path goes through.
 pub spec fn route_of(path: [Step], layout: Layout, scope: Scope) -> [Size] {
   claim result.size == path.size

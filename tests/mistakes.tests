@@ -1,6 +1,7 @@
 // Plants each kind of mistake at each point of a generated selection, and expects the exact error.
 import fieldmask { Member, Preset, Problem, SelectionError }
 import random { Rng }
+import ./model { draw_accepted }
 import ./syntax { Item, Place, Service, Term, draw_services, text_of }
 import ./world { field_names, pick }
 
@@ -158,7 +159,7 @@ fn write(items: [Item], service: Service, seed: u32) -> Writer {
 test "whitespace between tokens changes nothing" (seed: u32) {
   var rng = random.new(seed)
   for service in draw_services(edit rng) {
-    (schema, items) = (service.schema(), service.draw_selection(edit rng))
+    (schema, items) = (service.schema(), draw_accepted(edit rng, service))
     expect schema.parse(write(items, service, seed).text) == schema.parse(text_of(items))
   }
 }

@@ -1,8 +1,8 @@
 // Compares the package with a slow model, in which a mask is just a set of dotted paths. The model
 // follows the README's words, and calls nothing of the package's.
-import fieldmask { Mask, Preset }
+import fieldmask { Mask, Preset, Schema, SelectionError }
 import random { Rng }
-import ./syntax { Item, Place, Service, Term, draw_services, text_of }
+import ./syntax { Item, Place, Service, Term, draw_services, terms_in, text_of }
 import ./world { World, boxes, pick }
 
 // A selection is flattened into these. A path is a list of names.
@@ -52,13 +52,17 @@ fn Written.open(edit self, name: Str, world: World, place: Place) -> Place {
   inside
 }
 
+fn Written.of(items: [Item], service: Service) -> Written {
+  var written = Written {}
+  written.opened[[]] = service.world.root
+  written.items(items, service, Place { record: service.world.root })
+  written
+}
+
 // Returns the dotted paths of the plain fields that a selection names.
 fn paths_of(items: [Item], service: Service) -> Set<Text> {
   world = service.world
-  var written = Written {}
-  written.opened[[]] = world.root
-  written.items(items, service, Place { record: world.root })
-
+  written = Written.of(items, service)
   var wanted = copy written.wanted
   for path, record in written.opened {
     if not written.chosen_in.has(path) { wanted.extend(world.leaves(record, path, true)) }
@@ -67,10 +71,36 @@ fn paths_of(items: [Item], service: Service) -> Set<Text> {
   Set.of(wanted.difference(written.unwanted).map(path => path.join(".")))
 }
 
+// Returns the offset of the first name in the text whose record has nothing but exclusions, and no
+// room for any of its defaults.
+fn first_lost(items: [Item], service: Service) -> Size? {
+  world = service.world
+  written = Written.of(items, service)
+  for found in terms_in(items, world, Place { record: world.root }) {
+    name = found.term.name() else continue
+    (place, field) = (found.place, world.field(found.place.record, name))
+    if not place.is_excluded
+        and not written.chosen_in.has(place.path + [field.name])
+        and world.leaves_of(field, place.path, only_defaults: true).is_empty() {
+      return found.offset
+    }
+  }
+
+  none
+}
+
+// Draws a selection that the package should accept.
+pub fn draw_accepted(edit rng: Rng, service: Service) -> List<Item> {
+  loop {
+    items = service.draw_selection(edit rng)
+    if first_lost(items, service) is none { return items }
+  }
+}
+
 data Sample { text: Text, paths: Set<Text> }
 
 fn draw_sample(edit rng: Rng, service: Service) -> Sample {
-  items = if rng.chance(0.05) { [] } else { service.draw_selection(edit rng) }
+  items = if rng.chance(0.05) { [] } else { draw_accepted(edit rng, service) }
   Sample { text: text_of(items), paths: paths_of(items, service) }
 }
 
@@ -90,6 +120,30 @@ fn expect_fields(mask: Mask, paths: Set<Text>, world: World) {
 
   expect asked.keys().filter(path => mask.wants(path)).sorted() == expected.keys().sorted()
   expect mask.is_empty() == paths.is_empty()
+}
+
+fn expect_answer(schema: Schema, items: [Item], service: Service) {
+  text = text_of(items)
+  offset = first_lost(items, service)
+    else return expect_fields(schema.parse(text), paths_of(items, service), service.world)
+
+  column = text[..offset].char_count() + 1
+  expected = SelectionError { problem: :too_deep(service.world.max_depth), offset, line: 1, column }
+  expect schema.parse(text) fails expected
+}
+
+test "a selection is refused just when a record that it names would be lost" (seed: u32) {
+  var rng = random.new(seed)
+  for service in draw_services(edit rng) {
+    schema = service.schema()
+
+    // Each part may choose something in a record that the earlier ones left with only exclusions.
+    var items = List<Item>()
+    for _ in 0..6 {
+      items += service.draw_selection(edit rng)
+      expect_answer(schema, items, service)
+    }
+  }
 }
 
 test "a mask has the model's fields, and prints as any other with those fields does" (seed: u32) {
@@ -141,7 +195,7 @@ test "a preset means what its text would, at the root and inside any record" (se
       }
 
       items = pick(edit rng, selections)
-      expect_fields(schema.parse(text_of(items)), paths_of(items, service), service.world)
+      expect_answer(schema, items, service)
     }
   }
 }

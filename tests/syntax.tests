@@ -1,4 +1,4 @@
-// Draws selections that the package should accept, as syntax trees, and writes them out as text.
+// Draws selections with no mistake in any one term, as syntax trees, and writes them out as text.
 import fieldmask { Preset, Schema }
 import random { Rng }
 import ./world { World, draw_worlds, field_names, pick }
@@ -10,6 +10,11 @@ pub type Term =
   | preset(Text)
   | dot(Text, Box<Term>)
   | group(Text, List<Item>)
+
+// Returns the name of the field that a term starts with, if it starts with one.
+pub fn Term.name(self) -> Str? {
+  if self is :field(name) | :dot(name, _) | :group(name, _) { name } else { none }
+}
 
 pub data Item { is_excluded: Bool, term: Term }
 
@@ -116,4 +121,30 @@ fn term_text(term: Term) -> Text {
     :dot(name, rest) => "{name}.{term_text(rest.value)}"
     :group(name, items) => "{name}({text_of(items)})"
   }
+}
+
+// A term, and the offset at which `text_of` writes it.
+pub data Located { term: Term, place: Place, offset: Size }
+
+// Returns each term of a text that begins at `start`, in order, without going into its presets.
+pub fn terms_in(items: [Item], world: World, outer: Place, start: Size = 0) -> List<Located> {
+  var terms = List<Located>(), offset = start
+  for item in items {
+    if item.is_excluded { offset += 1 }
+    place = Place { ..outer, is_excluded: outer.is_excluded or item.is_excluded }
+    terms.push(Located { term: item.term, place, offset })
+    inner: List<Item> = match item.term {
+      :dot(_, rest) => [Item { is_excluded: false, term: rest.value }]
+      :group(_, members) => members
+      else => []
+    }
+
+    if not inner.is_empty() and item.term.name() is some(name) {
+      terms += terms_in(inner, world, place.inside(name, world), offset + name.size + 1)
+    }
+
+    offset += term_text(item.term).size + 1
+  }
+
+  terms
 }
