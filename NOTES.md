@@ -1,5 +1,10 @@
 # Notes
 
+## Open questions about the spec
+- **Is `**,page(-total)` an error where a bare `page` is past the depth limit?** Yes, as `**,page`
+  is, since the page's own groups have only exclusions. The owner may want it accepted, because `**`
+  gives whatever of the page fits. A client can write `**,-page.total`.
+
 ## Rules that must always hold
 1. A field that I excluded is never wanted, wherever I wrote the exclusion.
 2. I get each field that I asked for and didn't exclude, and no other.
@@ -10,6 +15,7 @@
 5. No mask wants a path that's longer than the depth limit.
 6. A mistake in a selection is an error at its exact position, and never a crash or a guess.
 7. No record that a client can name has defaults that take more than `max_expansion` fields.
+8. A record that I name and that starts from its defaults is never silently lost to the depth limit.
 
 ## Other rules
 - Groups under the same field are merged before defaults apply, so `author(-id),author(email)` is
@@ -23,9 +29,9 @@
 - An empty group, a stray comma, and a group after a wildcard or a preset are errors.
 - Only the first mistake is reported. A group that's never closed is reported at its `(`, and a
   group or a path under a plain field at its `(` or `.`.
-- Naming a record is an error if the depth limit leaves no room for any of its defaults. Excluding
-  that record is allowed. It's left out with no error if its group has only exclusions, or if a
-  preset that names it is used too far down.
+- A record with only exclusions and no room for its defaults is reported at its first name outside
+  an exclusion, and only if the text has no other mistake. It's an error even if the record is also
+  excluded, or if a preset has its bare name. A preset's own text may have such a record.
 - `wants` answers false for a real path that's past the depth limit.
 - A schema is refused if some type's defaults never reach a plain field, or if the root's don't
   within the depth limit. So is one with a preset that's blank, or whose own text goes past that

@@ -54,7 +54,9 @@ record that's asked for with nothing but exclusions, as in `author(-name)`, star
 list what's allowed if the secret can be reached in several ways.
 
 `max_depth`, from 1 to 100, is the most names that a path may have. Naming something deeper is an
-error, while wildcards, defaults and presets just stop there.
+error, while wildcards, defaults and presets just stop there. It's also an error to ask for a record
+by name if none of its defaults fit, and the name is bare or the record has nothing but exclusions
+once its groups and presets are merged.
 
 ## The calls
 | Call | What it does |
@@ -92,6 +94,8 @@ These are proved for every schema, text and mask:
   written out for the prover in core/notation.stet and core/meaning.stet.
 - **An unknown field or preset is never accepted,** even in an exclusion, and nor is a group or a
   dot under a plain field.
+- **A record that the client asks for by name, with nothing inside but exclusions, is never lost to
+  the depth limit.** The text is accepted only if there's room for one of that record's defaults.
 - **A schema has the types, defaults and presets that you declared.**
 - **`wants` answers by those fields.** It fails only for text that isn't a path of the schema. It
   wants a record exactly when it wants some plain field inside, and never wants a path that's longer

@@ -46,7 +46,9 @@ pub fn parse(text: Str, layout: Layout, presets: Presets, scope: Scope) -> Selec
     and scope.levels <= layout.root.levels
     and presets.are_true(layout)
   claim if succeeds {
-    term_in(text) is some(term) and presets.reads_as(result, term, layout, scope)
+    term_in(text) is some(term)
+      and presets.reads_as(result, term, layout, scope)
+      and result.watches_names(term, layout, scope)
   }
 
   var parser = Parser { input: scan.new(text), layout, presets }
@@ -114,12 +116,15 @@ fn Parser.list(edit self, scope: Scope) -> Selection fails SelectionError {
   decreases 4 * scope.levels + 2
   claim @input.remaining() <= old @input.remaining()
   claim if succeeds { @has_read(whole, result, scope) }
+  claim if succeeds { @is_excluding == old @is_excluding }
 
   spec var so_far = term_of(read_item(@input.rest))
   var selection = @item(scope)
   while @eat_token(",") {
     invariant identical(whole, read_more(so_far, @input.rest))
       and @presets.reads_as(selection, so_far, @layout, scope)
+    invariant @is_excluding == old @is_excluding
+      and (@is_excluding or selection.watches_names(so_far, @layout, scope))
 
     spec written = term_of(read_item(@input.rest))
     item = @item(scope)
@@ -134,6 +139,10 @@ fn Parser.list(edit self, scope: Scope) -> Selection fails SelectionError {
       @layout,
       scope,
     )
+    proof if not @is_excluding {
+      selections.sum_watches(selection, earlier, added, so_far, written, @layout, scope)
+    }
+
     spec so_far = :both(so_far, written)
   }
 
@@ -145,6 +154,7 @@ fn Parser.item(edit self, scope: Scope) -> Selection fails SelectionError {
   decreases 4 * scope.levels + 1
   claim @input.remaining() <= old @input.remaining()
   claim if succeeds { @has_read(read_item(old @input.rest), result, scope) }
+  claim if succeeds { @is_excluding == old @is_excluding }
 
   start = @next_offset()
   if not @input.eat("-") { return @term(scope) }
@@ -156,6 +166,12 @@ fn Parser.item(edit self, scope: Scope) -> Selection fails SelectionError {
   term = @term(scope)
   @is_excluding = false
   proof selections.exclusion_means(term, @expanded(written, scope), @layout, scope)
+  proof selections.nothing_to_watch(
+    Selection { excluded: term.included },
+    :minus(written),
+    @layout,
+    scope,
+  )
   Selection { excluded: take term.included }
 }
 
@@ -164,12 +180,15 @@ fn Parser.term(edit self, scope: Scope) -> Selection fails SelectionError {
   decreases 4 * scope.levels
   claim @input.remaining() <= old @input.remaining()
   claim if succeeds { @has_read(read_term(old @input.rest), result, scope) }
+  claim if succeeds { @is_excluding == old @is_excluding }
 
   start = @next_offset()
   if @input.eat("@") { return @preset(scope, start) }
   if @input.eat("*") {
     if scope.levels == 0 { fail @too_deep(start) }
     proof selections.wildcards_mean(@layout, scope)
+    proof selections.nothing_to_watch(Selection.of(:each_field), :star, @layout, scope)
+    proof selections.nothing_to_watch(Selection.of(:everything), :stars, @layout, scope)
     return Selection.of(if @input.eat("*") { :everything } else { :each_field })
   }
 
@@ -184,15 +203,28 @@ fn Parser.term(edit self, scope: Scope) -> Selection fails SelectionError {
     spec written = term_of(if is_dotted { read_term(@input.rest) } else { read_group(@input.rest) })
     inner = if is_dotted { @term(inside) } else { @group(inside, opener) }
     spec picked = inner
-    outer = inner.under(at)
-    proof selections.inside_means(outer, at, picked, @expanded(written, inside), @layout, scope)
+    outer = inner.under(at, start)
+    proof selections.inside_means(
+      outer,
+      at,
+      start,
+      picked,
+      @expanded(written, inside),
+      @layout,
+      scope,
+    )
+    proof if not @is_excluding {
+      selections.inside_watches(outer, at, start, picked, written, @layout, scope)
+    }
+
     return outer
   }
 
   // The client asked for this record by name, so it mustn't silently come out empty.
   if not @is_excluding and field.default_depth > scope.levels { fail @too_deep(start) }
-  named = Selection.of(:defaults).under(at)
-  proof selections.field_means(named, at, @layout, scope)
+  named = Selection.of(:defaults).under(at, start)
+  proof selections.field_means(named, at, start, @layout, scope)
+  proof selections.field_watches(named, at, @layout, scope)
   named
 }
 
@@ -224,6 +256,7 @@ fn Parser.preset(edit self, scope: Scope, start: Size) -> Selection fails Select
     Scope { record: scope.record, levels: @layout.root.levels },
     scope,
   )
+  proof selections.nothing_to_watch(kept, reading.term, @layout, scope)
   kept
 }
 
@@ -233,6 +266,7 @@ fn Parser.group(edit self, scope: Scope, opener: Size) -> Selection fails Select
   decreases 4 * scope.levels + 3
   claim @input.remaining() <= old @input.remaining()
   claim if succeeds { @has_read(read_group(old @input.rest), result, scope) }
+  claim if succeeds { @is_excluding == old @is_excluding }
 
   selection = @list(scope)
   if @eat_token(")") { return selection }

@@ -32,6 +32,8 @@ spec fn Parser.has_read(self, reading: Reading?, selection: Selection, scope: Sc
   reading is some(found)
     and @input.rest == found.rest
     and @presets.reads_as(selection, found.term, @layout, scope)
+    and scope.levels > 0
+    and (@is_excluding or selection.watches_names(found.term, @layout, scope))
 }
 
 spec fn Parser.expanded(self, term: Term, scope: Scope) -> Term {

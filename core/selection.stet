@@ -1,5 +1,5 @@
 // What a selection names, before defaults and the depth limit are applied.
-part selection_rules, selection_proofs
+part selection_rules, selection_proofs, naming_proofs
 
 import ./declaration { Levels }
 import ./layout { Field, Layout, Scope }
@@ -7,7 +7,7 @@ import ./meaning
 import ./notation { Term }
 import ./paths {
   FieldPath, Step, are_defaults, below, contains, fit_fields, fitting_trees_are_alike, has_room,
-  is_plain_path, shape_of,
+  has_room_for_defaults, is_plain_path, shape_of,
 }
 import ./tree { Tree, child_of, combine, fits }
 
@@ -17,8 +17,13 @@ pub data Selection { included: Picks = Picks {}, excluded: Picks = Picks {} }
 // How much of a record was named at once. Each case covers those before it.
 pub type Extent = unnamed | defaults | each_field | everything
 
-// `fields` has the fields that were named one by one, by their declared position.
-pub data Picks { extent: Extent = :unnamed, fields: Map<Size, Picks> = Map() }
+pub data Picks {
+  extent: Extent = :unnamed,
+  // The fields that were named one by one, by their declared position.
+  fields: Map<Size, Picks> = Map(),
+  // Where the text first names this field. It's none if only a preset does, and at the root.
+  named_at: Size? = none,
+}
 
 pub fn Selection.of(extent: Extent) -> Selection { Selection { included: Picks { extent } } }
 
@@ -31,19 +36,20 @@ pub fn Selection.add(edit self, take other: Selection, levels: Levels) {
   @excluded.add(take other.excluded, levels)
 }
 
-// Returns the same selection as the enclosing record sees it. The field at `at` is included even if
-// its group has only exclusions.
-pub fn Selection.under(take self, at: Size) -> Selection {
-  claim result.is_under(at, self)
+// Returns the same selection as the enclosing record sees it. The field at `at`, whose name is at
+// `offset` in the text, is included even if its group has only exclusions.
+pub fn Selection.under(take self, at: Size, offset: Size) -> Selection {
+  claim result.is_under(at, offset, self)
 
+  Selection { included, excluded } = take self
   var outer = Selection {}
-  if not @excluded.is_empty() { outer.excluded.fields[at] = take @excluded }
-  outer.included.fields[at] = take @included
+  if not excluded.is_empty() { outer.excluded.fields[at] = excluded.named(offset) }
+  outer.included.fields[at] = included.named(offset)
   outer
 }
 
-// Returns a copy without the paths of more than `levels` names. Otherwise, presets that are nested
-// in each other could go deeper than the depth limit allows anything to recurse.
+// Copies a preset, without the offsets in its own text or the paths of more than `levels` names.
+// Presets that are nested in each other could otherwise go deeper than anything may recurse.
 pub fn Selection.cut(self, levels: Levels) -> Selection {
   claim result.is_cut_from(self, levels)
 
@@ -80,6 +86,40 @@ pub fn Selection.resolve(self, layout: Layout) -> Tree {
 
 pub fn Picks.is_empty(self) -> Bool { @extent is :unnamed and @fields.is_empty() }
 
+fn Picks.named(take self, offset: Size) -> Picks { Picks { ..self, named_at: offset } }
+
+// Returns where the text first names a record that would come out empty, since it starts from its
+// defaults and the depth limit has no room for them.
+pub fn Picks.first_lost(self, layout: Layout, scope: Scope) -> Size? {
+  proved require layout.has(scope)
+  decreases scope.levels
+  claim if result is none { @loses_nothing(layout.fields_in(scope).size, layout, scope) }
+
+  if scope.levels == 0 or @fields.is_empty() { return none }
+
+  var first: Size? = none
+  for at, field in layout.record(scope).fields {
+    invariant if first is none { @loses_nothing(at, layout, scope) }
+
+    inside = scope.inside(field) else continue
+    inner = @fields.get(at) else continue
+    if inner.named_at is none { continue }
+
+    is_lost = not inner.has_inclusions() and field.default_depth > scope.levels
+    first = earlier(first, if is_lost { inner.named_at } else { inner.first_lost(layout, inside) })
+  }
+
+  first
+}
+
+fn Picks.has_inclusions(self) -> Bool {
+  @extent is :each_field | :everything or not @fields.is_empty()
+}
+
+fn earlier(a: Size?, b: Size?) -> Size? {
+  if a is some(left) and b is some(right) { min(left, right) } else { a else b }
+}
+
 fn wider(a: Extent, b: Extent) -> Extent {
   if Int(a) >= Int(b) { a } else { b }
 }
@@ -89,6 +129,7 @@ fn Picks.add(edit self, take other: Picks, levels: Levels) {
   claim is_merger(self, old self, other, levels)
 
   @extent = wider(@extent, other.extent)
+  @named_at = earlier(@named_at, other.named_at)
 
   // As in `cut`, what's past the depth limit makes no difference to a mask.
   if levels == 0 { return }

@@ -20,6 +20,7 @@ spec fn Selection.agrees_on(self, path: [Step], term: Term, levels: Int) -> Bool
 
   agrees_on_record = @included.opens(path) == meaning.opens(term, path)
     and @included.chooses_in(path) == meaning.chooses_in(term, path)
+    and @included.includes_in(path) == meaning.includes_in(term, path)
 
   (agrees_on_field or not ends_plain(path)) and (agrees_on_record or path.size >= levels)
 }
@@ -38,10 +39,16 @@ spec fn Picks.chooses_in(self, record: [Step]) -> Bool {
   @fields.get(step.at) is some(inner) and inner.chooses_in(record[1..])
 }
 
+spec fn Picks.includes_in(self, record: [Step]) -> Bool {
+  step = record.first() else return @has_inclusions()
+  @fields.get(step.at) is some(inner) and inner.includes_in(record[1..])
+}
+
 pub spec fn is_merger(merged: Picks, a: Picks, b: Picks, levels: Int) -> Bool {
   decreases (levels, 1)
 
   merged.extent == wider(a.extent, b.extent)
+    and merged.named_at == earlier(a.named_at, b.named_at)
     and (levels <= 0 or every at: Size {
       is_merger_at(merged.fields.get(at), a.fields.get(at), b.fields.get(at), levels)
     })
@@ -74,8 +81,10 @@ proof fn merger_on(path: [Step], merged: Picks, a: Picks, b: Picks, levels: Int)
   claim merged.covers(path) == (a.covers(path) or b.covers(path))
   claim merged.asks_for(path) == (a.asks_for(path) or b.asks_for(path))
   claim merged.opens(path) == (a.opens(path) or b.opens(path))
+  claim if a.is_named(path) or b.is_named(path) { merged.is_named(path) }
   claim if path.size < levels {
     merged.chooses_in(path) == (a.chooses_in(path) or b.chooses_in(path))
+      and merged.includes_in(path) == (a.includes_in(path) or b.includes_in(path))
   }
 
   if path.first() is some(step) {
@@ -98,7 +107,10 @@ proof fn cut_on(path: [Step], kept: Picks, whole: Picks, levels: Int) {
   decreases path.size
   claim kept.covers(path) == whole.covers(path) and kept.asks_for(path) == whole.asks_for(path)
   claim kept.opens(path) == whole.opens(path)
-  claim if path.size < levels { kept.chooses_in(path) == whole.chooses_in(path) }
+  claim if path.size < levels {
+    kept.chooses_in(path) == whole.chooses_in(path)
+      and kept.includes_in(path) == whole.includes_in(path)
+  }
 
   if path.first() is some(step) {
     if kept.fields.get(step.at) is some(part) and whole.fields.get(step.at) is some(inner) {
@@ -178,18 +190,25 @@ pub proof fn exclusion_means(inner: Selection, term: Term, layout: Layout, scope
   claim Selection { excluded: inner.included }.means(:minus(term), layout, scope)
 }
 
-pub spec fn Selection.is_under(self, at: Size, inner: Selection) -> Bool {
+pub spec fn Selection.is_under(self, at: Size, offset: Size, inner: Selection) -> Bool {
   @included.extent is :unnamed and @excluded.extent is :unnamed and every key: Size {
-    identical(@included.fields.get(key), if key == at { some(inner.included) } else { none })
+    identical(
+      @included.fields.get(key),
+      if key == at { some(inner.included.named(offset)) } else { none },
+    )
       and identical(
         @excluded.fields.get(key),
-        if key == at and not inner.excluded.is_empty() { some(inner.excluded) } else { none },
+        if key == at and not inner.excluded.is_empty() {
+          some(inner.excluded.named(offset))
+        } else {
+          none
+        },
       )
   }
 }
 
-pub proof fn field_means(outer: Selection, at: Size, layout: Layout, scope: Scope) {
-  require at < layout.fields_in(scope).size, outer.is_under(at, Selection.of(:defaults))
+pub proof fn field_means(outer: Selection, at: Size, offset: Size, layout: Layout, scope: Scope) {
+  require at < layout.fields_in(scope).size, outer.is_under(at, offset, Selection.of(:defaults))
 
   spec term = Term.field(layout.fields_in(scope)[at].name)
   claim outer.means(term, layout, scope)
@@ -201,12 +220,13 @@ pub proof fn field_means(outer: Selection, at: Size, layout: Layout, scope: Scop
 pub proof fn inside_means(
   outer: Selection,
   at: Size,
+  offset: Size,
   inner: Selection,
   term: Term,
   layout: Layout,
   scope: Scope,
 ) {
-  require at < layout.fields_in(scope).size, outer.is_under(at, inner)
+  require at < layout.fields_in(scope).size, outer.is_under(at, offset, inner)
 
   spec field = layout.fields_in(scope)[at]
 

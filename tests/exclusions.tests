@@ -48,9 +48,10 @@ test "a record with no room under the depth limit can still be excluded" {
   expect standard("author(*,-posts)", max_depth: 2) == "author(id,name,email)"
 }
 
-test "a record with only exclusions is left out if its defaults have no room" {
-  expect boxes(3).schema().parse("a,box") fails SelectionError { problem: :too_deep(3), .. }
-  expect boxes(3).schema().parse("a,box(-node)").text() == "a"
+test "a record with only exclusions needs as much room as its bare name does" {
+  text = each("a,box", "a,box(-node)")
+  expect boxes(3).schema().parse(text) fails SelectionError { problem: :too_deep(3), offset: 2, .. }
+  expect boxes(4).schema().parse(text).text() == "box(lid(pair(y))),a"
 }
 
 test "a selection that leaves nothing prints as one that reads back as nothing" {
