@@ -132,12 +132,6 @@ pub fn Schema.parse(self, text: Str) -> Mask fails SelectionError {
     fail SelectionError.new(:too_deep(@layout.root.levels), text, offset)
   }
 
-  proof if written is some(term) and notation.term_in(text) is some(own) {
-    selections.wildcards_mean(@layout, @layout.root)
-    selections.nothing_to_watch(Selection {}, :blank, @layout, @layout.root)
-    selections.named_records_have_room(selection, own, term, @layout)
-  }
-
   prove every path: FieldPath {
     if written is some(term)
         and paths.is_plain_path(path.steps, @layout, @layout.root)

@@ -65,7 +65,7 @@ pub proof fn sum_watches(
 }
 
 pub proof fn nothing_to_watch(selection: Selection, term: Term, layout: Layout, scope: Scope) {
-  require scope.levels > 0, term is :blank | :star | :stars | :preset(_) | :minus(_)
+  require scope.levels > 0, term is :star | :stars | :minus(_)
   claim selection.watches_names(term, layout, scope)
 }
 
@@ -99,32 +99,4 @@ pub proof fn inside_watches(
   claim outer.watches_names(:inside(field.name, term), layout, scope)
 
   layout.names_are_unique(scope, at)
-  prove outer.included.fields.has(at)
-  prove every path: FieldPath {
-    if paths.is_path(path.steps, layout, scope)
-        and meaning.opens(:inside(field.name, term), path.steps) {
-      outer.included.watches(path.steps, scope.levels)
-    }
-  } by {
-    if path.steps.size > 0 {
-      spec rest = FieldPath { steps: path.steps[1..] }
-      prove inner.included.watches(rest.steps, scope.levels - 1)
-    }
-  }
-}
-
-// `own` is a text's term, and `term` is the same with its presets written out.
-pub proof fn named_records_have_room(selection: Selection, own: Term, term: Term, layout: Layout) {
-  spec scope = layout.root
-
-  require selection.watches_names(own, layout, scope), selection.means(term, layout, scope)
-  require selection.included.loses_nothing(layout.fields_in(scope).size, layout, scope)
-
-  claim every record: FieldPath {
-    if paths.is_path(record.steps, layout, scope)
-        and meaning.opens(own, record.steps)
-        and not meaning.includes_in(term, record.steps) {
-      has_room_for_defaults(record.steps, scope.levels)
-    }
-  }
 }

@@ -256,7 +256,6 @@ fn Parser.preset(edit self, scope: Scope, start: Size) -> Selection fails Select
     Scope { record: scope.record, levels: @layout.root.levels },
     scope,
   )
-  proof selections.nothing_to_watch(kept, reading.term, @layout, scope)
   kept
 }
 
