@@ -16,6 +16,7 @@
 6. A mistake in a selection is an error at its exact position, and never a crash or a guess.
 7. No record that a client can name has defaults that take more than `max_expansion` fields.
 8. A record that I name and that starts from its defaults is never silently lost to the depth limit.
+9. No request, however short, gets more than `max_work` fields written out for it.
 
 ## Other rules
 - Groups under the same field are merged before defaults apply, so `author(-id),author(email)` is
@@ -38,5 +39,17 @@
   limit.
 - `max_expansion` counts all the fields of each record that's written out, default or not, apart
   from those that the depth limit has no room for. Types that no client can reach aren't counted.
+- A request is too large if these add up to more than `max_work`:
+  - Each use of a preset counts one for each different path in it, to a record or a plain field, that
+    is within the depth limit there. Inclusions and exclusions are counted apart, so `a(b,-c)` is 4:
+    `a` and `a.b`, and then `a` and `a.c`.
+  - Once groups are merged, each field that a `*` or defaults fill in counts one. In a record that
+    the client's own text doesn't name, so does each other field, since the record is written out at
+    its full width. The root counts as named.
+  - Exclusions are written out apart. Each record that one goes through counts all its fields, unless
+    the client's own text names it on the way to an exclusion.
+- Those last two leave out fields that the depth limit has no room for, and whatever is inside a
+  record that's taken whole: by `**`, by defaults that are all that's under it, or, for exclusions, by
+  being excluded. They're both 0 if the root has `-*` or `-**`.
 - Masks from two `Schema.new` calls can be combined if the types, their order, the root and the
-  depth limit are the same. Presets and `max_expansion` may differ.
+  depth limit are the same. Presets, `max_expansion` and `max_work` may differ.

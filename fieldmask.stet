@@ -37,19 +37,21 @@ pub fn nested(name: Str, record: Str) -> Field { Field { name, record } }
 
 // The record types of a service, as seen from one of them. Make it once, and use it for every
 // request.
-pub type Schema { layout: Frozen<Layout>, presets: Presets }
+pub type Schema { layout: Frozen<Layout>, presets: Presets, max_work: Size }
   // Each stored preset means what its text says.
   claim @presets.are_true(@layout)
 
 // Selections start at the type named `root`. `max_depth` is the most names that a path may have, so
 // `author.name` needs 2. It can be from 1 to 100. A preset may use the presets that come before it.
 // `max_expansion` is the most fields that one record's defaults may take to write out.
+// `max_work` is the most that one `parse` may write out for presets, defaults and `*`.
 pub fn Schema.new(
   types: [RecordType],
   root: Str,
   max_depth: Int,
   presets: [Preset] = [],
   max_expansion: Size = 100_000,
+  max_work: Size = 1_000_000,
 ) -> Schema fails SchemaError {
   // The schema has the types and presets that were declared, and no others.
   claim if succeeds { result.layout.is_declared_by(types, root, max_depth) }
@@ -57,7 +59,12 @@ pub fn Schema.new(
     result.presets.definitions == meaning.definitions_of(presets, result.layout)
   }
 
-  var schema = Schema { layout: Frozen.of(Layout.new(types, root, max_depth)), presets: Presets {} }
+  var schema = Schema {
+    layout: Frozen.of(Layout.new(types, root, max_depth)),
+    presets: Presets {},
+    max_work,
+  }
+
   expansion.check(schema.layout, max_expansion)
   for preset in presets { schema.add_preset(preset) }
 

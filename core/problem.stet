@@ -15,6 +15,7 @@ pub type Problem =
   | expected_dot
   | unclosed_group
   | unopened_group
+  | too_large
 
 // `offset` counts bytes from 0. `line` and `column` count from 1, and the column is in characters.
 pub data SelectionError { problem: Problem, offset: Size, line: Int, column: Int }
@@ -37,6 +38,7 @@ Problem is Shown {
       :expected_dot => "expected a dot, since this has to be one path"
       :unclosed_group => "this '(' is never closed"
       :unopened_group => "this ')' closes nothing"
+      :too_large => "this selection is too large"
     }
   }
 }

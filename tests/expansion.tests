@@ -74,7 +74,7 @@ test "under any schema that's accepted, one name or star gives a mask of a sane 
 }
 
 // Returns whether every field within `steps` of a record is a default.
-fn has_only_defaults(world: World, record: Str, steps: Int) -> Bool {
+pub fn has_only_defaults(world: World, record: Str, steps: Int) -> Bool {
   declared = world.record(record)
   steps == 0 or declared.fields.all(field => {
     is_default(declared, field)
