@@ -4,6 +4,10 @@
 - **Is `**,page(-total)` an error where a bare `page` is past the depth limit?** Yes, as `**,page`
   is, since the page's own groups have only exclusions. The owner may want it accepted, because `**`
   gives whatever of the page fits. A client can write `**,-page.total`.
+- **Should printing have a limit too?** It has none, since `max_work` is about `parse`, and `**`
+  counts nothing. The standard form spells out each whole record of plain fields, so if a root has
+  `id` and 1,000 records of 1,000 plain fields, `**,-id` parses at once and prints a million names.
+  Printing those records as `**` would end that, but would change the standard form.
 
 ## Rules that must always hold
 1. A field that I excluded is never wanted, wherever I wrote the exclusion.

@@ -61,7 +61,7 @@ once its groups and presets are merged.
 ## The calls
 | Call | What it does |
 |-|-|
-| `Schema.new(types, root, max_depth, presets, max_expansion)` | Checks your declarations, or fails with a `SchemaError`. Make one for each root type, at startup. |
+| `Schema.new(types, root, max_depth, presets, max_expansion, max_work)` | Checks your declarations, or fails with a `SchemaError`. Make one for each root type, at startup. |
 | `schema.parse(text)` | Returns a mask, or fails with a `SelectionError`, which has a `problem`, a byte `offset`, a `line` and a `column`. It prints as `column 11: User has no field 'nmae'`. |
 | `mask.wants(path)` | Says whether a field, or any part of a record, is wanted. It fails if the schema has no such path. |
 | `a.intersect(b)`, `a.union(b)`, `a.without(b)` | Combine masks, or fail with `DifferentSchemas`. |
@@ -77,9 +77,15 @@ defaults would take more than `max_expansion` fields, which is 100,000 unless yo
 lower `max_depth`, or take a recursive field out of the defaults. A record under which every field
 is a default costs nothing, at any depth.
 
-**Limit the length of a client's text.** Each name, `*` or preset in it is written out, so the work
-is the text's length times the size of your records, defaults and presets. With defaults that only
-just fit `max_expansion`, 6 KB of text can take 400 MB.
+**`max_work` limits what one `parse` writes out for a client,** and is 1,000,000 fields unless you
+set it. Each use of a preset counts for its size, and so do the defaults and `*` that are filled in
+once groups are merged. NOTES.md has the exact count. Past the limit, `parse` stops and fails with
+`too_large`, which prints as `column 1: this selection is too large`.
+
+Names that the client spells out and `**` count nothing, so a standard form always reads back.
+**Spelled-out names still cost their number times their records' width,** so limit the length of a
+client's text too. Printing a mask isn't counted, and takes more than parsing did if the mask has
+many whole records of plain fields, since each of those is spelled out.
 
 The standard form has the fields in their declared order, in groups, with no spaces. A wholly wanted
 record that has records inside it prints as `**`, and the empty mask prints as `-*`. It reads back as
@@ -116,7 +122,8 @@ The proofs stop here:
   are only tested.
 - The claims and the parser share the lists of which characters are whitespace and which end a name,
   so those are only tested.
-- Nothing is proved about time or memory. That `max_expansion` is enforced is only tested.
+- Nothing is proved about time or memory. That `max_expansion` and `max_work` are enforced is only
+  tested.
 - `==` on masks is Stet's own comparison, which the proof against panics doesn't cover. It's tested
   at the highest depth limit, as is the stack that the other calls need.
 - Some indexes are still checked at run time, though it's proved that the checks pass. Stet doesn't
@@ -125,5 +132,6 @@ The proofs stop here:
 
 The tests generate record types, presets and selections, and compare the masks with a model that
 keeps plain sets of paths. They plant each kind of mistake at each point of those selections, and
-expect its exact position. They check `max_expansion` against a slow count, and try recursive
-defaults at depth limits up to 100. test/large.stet runs selections of 5 MB and a depth of 100.
+expect its exact position. They check `max_expansion` and `max_work` against slow counts, and try
+recursive defaults at depth limits up to 100. test/large.stet runs selections of 5 MB and a depth of
+100.

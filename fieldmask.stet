@@ -20,6 +20,7 @@ import ./core/paths { FieldPath, shape_of }
 import ./core/printer
 import ./core/problem
 import ./core/tree { Operation, Shape, Tree, combine, fits, is_combination, is_subset, is_within }
+import ./core/work { Budget }
 
 pub type Field = declaration.Field
 pub type RecordType = declaration.RecordType
@@ -81,7 +82,8 @@ fn Schema.add_preset(edit self, preset: Preset) fails SchemaError {
   if not declaration.is_name(preset.name) { fail :invalid_name(member) }
   if @presets.selections.has((scope.record, preset.name)) { fail :duplicate_name(member) }
 
-  selection = parser.parse(preset.selection, @layout, @presets, scope) catch e {
+  var unlimited = Budget { left: none }
+  selection = parser.parse(preset.selection, @layout, @presets, scope, edit unlimited) catch e {
     fail :invalid_preset(member, e)
   }
 
@@ -128,10 +130,11 @@ pub fn Schema.parse(self, text: Str) -> Mask fails SelectionError {
     }
   }
 
+  var budget = Budget { left: @max_work }
   selection = if parser.is_blank(text) {
     Selection {}
   } else {
-    parser.parse(text, @layout, @presets, @layout.root)
+    parser.parse(text, @layout, @presets, @layout.root, edit budget)
   }
 
   // This has to wait for the whole text, since a later group may choose something in the record.
@@ -151,7 +154,7 @@ pub fn Schema.parse(self, text: Str) -> Mask fails SelectionError {
     }
   }
 
-  Mask { layout: @layout, tree: selection.resolve(@layout) }
+  Mask { layout: @layout, tree: selection.resolve(@layout, edit budget) }
 }
 
 // What a text says, with this schema's presets written out. It's none if the text breaks the

@@ -16,6 +16,7 @@ import ./notation {
 import ./paths { Step, has_room, route_of }
 import ./selection as selections { Selection }
 import ./problem { Member, Problem, SelectionError }
+import ./work { Budget }
 
 // The presets that have been read so far, by record type and name.
 pub data Presets {
@@ -30,6 +31,7 @@ type Parser {
   input: scan.Scanner,
   layout: read Layout,
   presets: read Presets,
+  budget: Budget = Budget { left: none },
   is_excluding: Bool = false,
 }
 
@@ -40,8 +42,13 @@ pub fn is_blank(text: Str) -> Bool {
   text.skip(0, whitespace) == text.size
 }
 
-pub fn parse(text: Str, layout: Layout, presets: Presets, scope: Scope) -> Selection
-    fails SelectionError {
+pub fn parse(
+  text: Str,
+  layout: Layout,
+  presets: Presets,
+  scope: Scope,
+  edit budget: Budget,
+) -> Selection fails SelectionError {
   proved require layout.has(scope)
     and scope.levels <= layout.root.levels
     and presets.are_true(layout)
@@ -51,8 +58,9 @@ pub fn parse(text: Str, layout: Layout, presets: Presets, scope: Scope) -> Selec
       and result.watches_names(term, layout, scope)
   }
 
-  var parser = Parser { input: scan.new(text), layout, presets }
+  var parser = Parser { input: scan.new(text), layout, presets, budget }
   selection = parser.list(scope)
+  budget = parser.budget
   end = parser.next_offset()
   if parser.input.is_at_end() { return selection }
   if parser.input.eat(")") { fail parser.error(:unopened_group, end) }
@@ -247,7 +255,7 @@ fn Parser.preset(edit self, scope: Scope, start: Size) -> Selection fails Select
 
   if scope.levels == 0 { fail @too_deep(start) }
   if @is_excluding and not preset.excluded.is_empty() { fail @error(:nested_exclusion, start) }
-  kept = preset.cut(scope.levels)
+  kept = preset.cut(scope.levels, edit @budget)
   proof selections.cut_means(
     kept,
     preset,

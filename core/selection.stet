@@ -9,7 +9,9 @@ import ./paths {
   FieldPath, Step, are_defaults, below, contains, fit_fields, fitting_trees_are_alike, has_room,
   has_room_for_defaults, is_plain_path, shape_of,
 }
+import ./problem { SelectionError }
 import ./tree { Tree, child_of, combine, fits }
+import ./work { Budget }
 
 // Exclusions are kept apart until the end, so it can't matter where they were written.
 pub data Selection { included: Picks = Picks {}, excluded: Picks = Picks {} }
@@ -50,24 +52,35 @@ pub fn Selection.under(take self, at: Size, offset: Size) -> Selection {
 
 // Copies a preset, without the offsets in its own text or the paths of more than `levels` names.
 // Presets that are nested in each other could otherwise go deeper than anything may recurse.
-pub fn Selection.cut(self, levels: Levels) -> Selection {
-  claim result.is_cut_from(self, levels)
+pub fn Selection.cut(self, levels: Levels, edit budget: Budget) -> Selection fails SelectionError {
+  claim if succeeds { result.is_cut_from(self, levels) }
 
-  Selection { included: @included.cut(levels), excluded: @excluded.cut(levels) }
+  Selection {
+    included: @included.cut(levels, edit budget),
+    excluded: @excluded.cut(levels, edit budget),
+  }
 }
 
 // Returns the fields that this selects from the layout's root.
-pub fn Selection.resolve(self, layout: Layout) -> Tree {
-  claim fits(result, shape_of(layout, layout.root))
-  claim every path: FieldPath {
-    if is_plain_path(path.steps, layout, layout.root) {
-      contains(result, path.steps, layout, layout.root)
-        == (path.steps.size <= layout.root.levels and @selects(path.steps))
+pub fn Selection.resolve(self, layout: Layout, edit budget: Budget) -> Tree fails SelectionError {
+  claim if succeeds { fits(result, shape_of(layout, layout.root)) }
+  claim if succeeds {
+    every path: FieldPath {
+      if is_plain_path(path.steps, layout, layout.root) {
+        contains(result, path.steps, layout, layout.root)
+          == (path.steps.size <= layout.root.levels and @selects(path.steps))
+      }
     }
   }
 
-  included = @included.to_include(layout, layout.root)
-  excluded = @excluded.to_exclude(layout, layout.root)
+  // `-*` is the empty mask's standard form, so it mustn't pay for the defaults that it starts from.
+  if @excluded.extent is not :unnamed {
+    proof whole_trees(layout, layout.root)
+    return :nothing
+  }
+
+  included = @included.to_include(layout, layout.root, edit budget)
+  excluded = @excluded.to_exclude(layout, layout.root, edit budget)
   proof fitting_trees_are_alike(included, excluded, layout, layout.root)
   fields = combine(:difference, included, excluded, layout.root.levels)
   proof paths.combination_by_paths(fields, :difference, included, excluded, layout)
@@ -157,27 +170,40 @@ fn Picks.add(edit self, take other: Picks, levels: Levels) {
   }
 }
 
-fn Picks.cut(self, levels: Levels) -> Picks {
+fn Picks.cut(self, levels: Levels, edit budget: Budget) -> Picks fails SelectionError {
   decreases levels
-  claim is_cut(result, self, levels)
+  claim if succeeds { is_cut(result, self, levels) }
 
   var kept = Picks { extent: @extent }
   if levels == 0 { return kept }
-  for at, inner in @fields { kept.fields[at] = inner.cut(levels - 1) }
+  budget.spend(@fields.size)
+  for at, inner in @fields { kept.fields[at] = inner.cut(levels - 1, edit budget) }
   kept
 }
 
 const no_picks = Picks {}
 
+// A record takes room for all of its fields, wanted or not. That's free only if the client spelled
+// out its name, or if it's the root.
+fn Picks.is_spelled_out(self, layout: Layout, scope: Scope) -> Bool {
+  @named_at is not none or scope == layout.root
+}
+
 // Returns the fields that these picks include. `inherited` is what the enclosing record's extent
 // asks of this one.
-fn Picks.to_include(self, layout: Layout, scope: Scope, inherited: Extent = :unnamed) -> Tree {
+fn Picks.to_include(
+  self,
+  layout: Layout,
+  scope: Scope,
+  edit budget: Budget,
+  inherited: Extent = :unnamed,
+) -> Tree fails SelectionError {
   spec side = Side.inclusion(inherited is :defaults)
 
   proved require layout.has(scope) and inherited is :unnamed | :defaults
   decreases scope.levels
-  claim fits(result, shape_of(layout, scope))
-  claim stands_for(result, self, side, layout, scope)
+  claim if succeeds { fits(result, shape_of(layout, scope)) }
+  claim if succeeds { stands_for(result, self, side, layout, scope) }
 
   // A record that's wanted, with nothing chosen inside it, gets its defaults.
   extent = wider(@extent, if @fields.is_empty() { :defaults } else { inherited })
@@ -196,11 +222,13 @@ fn Picks.to_include(self, layout: Layout, scope: Scope, inherited: Extent = :unn
     if not scope.has_room_for(field) { continue }
 
     is_covered = extent is :each_field or (extent is :defaults and field.is_default)
+    if is_covered or not @is_spelled_out(layout, scope) { budget.spend(1) }
+
     child: Tree = if not is_covered and not @fields.has(at) {
       :nothing
     } else if scope.inside(field) is some(inside) {
       inner = @fields.get(at) else no_picks
-      inner.to_include(layout, inside, if is_covered { :defaults } else { :unnamed })
+      inner.to_include(layout, inside, edit budget, if is_covered { :defaults } else { :unnamed })
     } else {
       :everything
     }
@@ -214,11 +242,12 @@ fn Picks.to_include(self, layout: Layout, scope: Scope, inherited: Extent = :unn
 }
 
 // Returns the fields that these picks exclude. Whatever they name goes whole, defaults or not.
-fn Picks.to_exclude(self, layout: Layout, scope: Scope) -> Tree {
+fn Picks.to_exclude(self, layout: Layout, scope: Scope, edit budget: Budget) -> Tree
+    fails SelectionError {
   proved require layout.has(scope)
   decreases scope.levels
-  claim fits(result, shape_of(layout, scope))
-  claim stands_for(result, self, :exclusion, layout, scope)
+  claim if succeeds { fits(result, shape_of(layout, scope)) }
+  claim if succeeds { stands_for(result, self, :exclusion, layout, scope) }
 
   proof whole_trees(layout, scope)
   if @extent is not :unnamed { return :everything }
@@ -229,10 +258,11 @@ fn Picks.to_exclude(self, layout: Layout, scope: Scope) -> Tree {
     invariant fit_fields(children, layout, scope, at)
 
     if not scope.has_room_for(field) { continue }
+    if not @is_spelled_out(layout, scope) { budget.spend(1) }
 
     child: Tree = if @fields.get(at) is some(inner) {
       if scope.inside(field) is some(inside) {
-        inner.to_exclude(layout, inside)
+        inner.to_exclude(layout, inside, edit budget)
       } else {
         :everything
       }

@@ -61,8 +61,29 @@ fn widest() {
   check(names.all(name => mask.wants("next.{name}") == (name != "f7")), "6 MB of repeated groups")
 }
 
+// The last preset has only 49,150 names, but they open 32,766 records of a thousand fields each.
+fn widest_presets() {
+  fields = List.filled_by(1000, n => plain("f{n}")) + [nested("l", "Row"), nested("r", "Row")]
+  var presets: List<Preset> = [Preset { record: "Row", name: "0", selection: "f0" }]
+  for n in 1..=14 {
+    presets.push(Preset { record: "Row", name: "{n}", selection: "l.@{n - 1},r.@{n - 1}" })
+  }
+
+  schema = Schema.new([RecordType { name: "Row", fields }], "Row", 15, presets)
+  check(schema.parse("@8").wants("{"r.".repeat(8)}f0"), "a preset that opens 510 wide records")
+  for text in ["@14", "**,-@14"] {
+    _ = schema.parse(text) catch e {
+      check(e.problem == :too_large, text)
+      continue
+    }
+
+    check(false, text)
+  }
+}
+
 fn main() {
   deepest()
   deepest_presets()
   widest()
+  widest_presets()
 }

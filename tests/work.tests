@@ -54,3 +54,30 @@ test "a large preset can be used a few times, but not many" {
   expect answer(trees, "{"@p,".repeat(2699)}@p") == too_large
   expect answer(trees, all_turns(8, "@p")) == too_large
 }
+
+test "a low limit refuses no schema, and a standard form still reads back" {
+  mask = Schema.new(node_types(), "Root", 16).parse("n1")
+  strict = Schema.new(node_types(), "Root", 16, max_work: 10)
+  expect answer(strict, "n1") == too_large
+  expect strict.parse(mask.text()) == mask
+  expect strict.parse("**").intersect(mask) == mask
+}
+
+test "the empty mask reads back even if the root's defaults are too large" {
+  strict = Schema.new(node_types(), "Node", 15, max_work: 10)
+  expect answer(strict, each("", "\n-id")) == too_large
+  expect answer(strict, "-*") == "-*"
+}
+
+test "the limit is a million fields unless it's set" {
+  names = List.filled_by(1000, n => "f{n}")
+  types = [RecordType { name: "Row", fields: names.map(name => plain(name)) }]
+  presets = [
+    Preset { record: "Row", name: "all", selection: names.join(",") },
+    Preset { record: "Row", name: "one", selection: "f0" },
+  ]
+
+  rows = Schema.new(types, "Row", 1, presets)
+  expect rows.parse("{"@all,".repeat(1000)}f0") succeeds
+  expect answer(rows, "{"@all,".repeat(1000)}@one") == too_large
+}
