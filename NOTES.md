@@ -21,6 +21,8 @@
 7. No record that a client can name has defaults that take more than `max_expansion` fields.
 8. A record that I name and that starts from its defaults is never silently lost to the depth limit.
 9. No request, however short, gets more than `max_work` fields written out for it.
+10. An error's message never repeats more than 64 characters of an unknown name in a selection or a
+    path.
 
 ## Other rules
 - Groups under the same field are merged before defaults apply, so `author(-id),author(email)` is
@@ -37,6 +39,8 @@
 - A record with only exclusions and no room for its defaults is reported at its first name outside
   an exclusion, and only if the text has no other mistake. It's an error even if the record is also
   excluded, or if a preset has its bare name. A preset's own text may have such a record.
+- A `SchemaError` prints the names that the service declared whole and unescaped, even an unknown type
+  or default. An unknown name in a preset's text is printed as a client's is.
 - `wants` answers false for a real path that's past the depth limit.
 - A schema is refused if some type's defaults never reach a plain field, or if the root's don't
   within the depth limit. So is one with a preset that's blank, or whose own text goes past that

@@ -87,6 +87,12 @@ Names that the client spells out and `**` count nothing, so a standard form alwa
 client's text too. Printing a mask isn't counted, and takes more than parsing did if the mask has
 many whole records of plain fields, since each of those is spelled out.
 
+An error's message shows the first 64 characters (code points) of an unknown field or preset, and
+then `...` if there were more. These are written in the form `\u{202e}`: U+0080 to U+00A0, U+00AD,
+U+061C, U+2000 to U+200F, U+2028 to U+202F, U+2060 to U+206F, and U+FEFF. **Only this list is
+escaped,** so quotes, backslashes, `<` and all else print as they are. The error's `problem` holds
+the whole name, unescaped.
+
 The standard form has the fields in their declared order, in groups, with no spaces. A wholly wanted
 record that has records inside it prints as `**`, and the empty mask prints as `-*`. It reads back as
 the same mask under the same schema, so it makes a good cache key.
@@ -120,6 +126,7 @@ The proofs stop here:
   depth limit, or an exclusion inside another.
 - Printing is proved not to crash. That equal masks print identically, and that the text reads back,
   are only tested.
+- Cutting and escaping the name in an error's message is only tested.
 - The claims and the parser share the lists of which characters are whitespace and which end a name,
   so those are only tested.
 - Nothing is proved about time or memory. That `max_expansion` and `max_work` are enforced is only

@@ -28,8 +28,8 @@ pub fn SelectionError.new(take problem: Problem, text: Str, offset: Size) -> Sel
 Problem is Shown {
   fn text(self) -> Text {
     match self {
-      :unknown_field(it) => "{it.record} has no field '{it.name}'"
-      :unknown_preset(it) => "{it.record} has no preset '@{it.name}'"
+      :unknown_field(it) => "{it.record} has no field '{printable(it.name)}'"
+      :unknown_preset(it) => "{it.record} has no preset '@{printable(it.name)}'"
       :no_children(it) => "'{it.name}' in {it.record} has no fields inside it"
       :too_deep(limit) => "this goes past the depth limit of {limit}"
       :nested_exclusion => "an exclusion can't be inside another"
@@ -48,4 +48,24 @@ SelectionError is Shown {
     if @line == 1 { return "column {@column}: {@problem}" }
     "line {@line}, column {@column}: {@problem}"
   }
+}
+
+const max_shown_chars = 64
+
+// A client chooses an unknown name, and mustn't be able to flood, break or reverse a line of a log.
+fn printable(name: Str) -> Text {
+  shown = name.first_chars(max_shown_chars)
+  var out = ""
+  for c in shown.chars {
+    if is_escaped(c) { out.add("\\u\{{Int(c).hex(1)}\}") } else { out.push_char(c) }
+  }
+
+  if shown.size < name.size { out.add("...") }
+  out
+}
+
+// ASCII control characters end a name, so they can't be in one.
+fn is_escaped(c: Char) -> Bool {
+  Int(c) is 0x80..=0xa0 | 0xad | 0x61c | 0x2000..=0x200f | 0x2028..=0x202f | 0x2060..=0x206f
+    | 0xfeff
 }
