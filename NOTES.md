@@ -39,8 +39,8 @@
 - A record with only exclusions and no room for its defaults is reported at its first name outside
   an exclusion, and only if the text has no other mistake. It's an error even if the record is also
   excluded, or if a preset has its bare name. A preset's own text may have such a record.
-- A `SchemaError` prints the names that the service declared whole and unescaped, even an unknown type
-  or default. An unknown name in a preset's text is printed as a client's is.
+- A `SchemaError` prints the names that the service declared whole and unescaped, even an unknown
+  type or default. An unknown name in a preset's text is printed as a client's is.
 - `wants` answers false for a real path that's past the depth limit.
 - A schema is refused if some type's defaults never reach a plain field, or if the root's don't
   within the depth limit. So is one with a preset that's blank, or whose own text goes past that
@@ -48,16 +48,16 @@
 - `max_expansion` counts all the fields of each record that's written out, default or not, apart
   from those that the depth limit has no room for. Types that no client can reach aren't counted.
 - A request is too large if these add up to more than `max_work`:
-  - Each use of a preset counts one for each different path in it, to a record or a plain field, that
-    is within the depth limit there. Inclusions and exclusions are counted apart, so `a(b,-c)` is 4:
-    `a` and `a.b`, and then `a` and `a.c`.
+  - Each use of a preset counts one for each different path in it, to a record or a plain field,
+    that's within the depth limit there. Inclusions and exclusions are counted apart, so `a(b,-c)`
+    is 4: `a` and `a.b`, and then `a` and `a.c`.
   - Once groups are merged, each field that a `*` or defaults fill in counts one. In a record that
     the client's own text doesn't name, so does each other field, since the record is written out at
     its full width. The root counts as named.
-  - Exclusions are written out apart. Each record that one goes through counts all its fields, unless
-    the client's own text names it on the way to an exclusion.
-- Those last two leave out fields that the depth limit has no room for, and whatever is inside a
-  record that's taken whole: by `**`, by defaults that are all that's under it, or, for exclusions, by
-  being excluded. They're both 0 if the root has `-*` or `-**`.
+  - Exclusions are written out apart. Each record below the root that one goes through counts all
+    its fields, once, unless the client's own text names it on the way to an exclusion.
+- Those last two leave out fields that the depth limit has no room for. The first also leaves out
+  what's under a `**`, or under defaults that are all that their record has. The second leaves out
+  what's in a record that's excluded whole. Both are 0 if the root has `-*` or `-**`.
 - Masks from two `Schema.new` calls can be combined if the types, their order, the root and the
   depth limit are the same. Presets, `max_expansion` and `max_work` may differ.
