@@ -1,13 +1,9 @@
 # Notes
 
 ## Open questions about the spec
-- **Is `**,page(-total)` an error where a bare `page` is past the depth limit?** Yes, as `**,page`
-  is, since the page's own groups have only exclusions. The owner may want it accepted, because `**`
-  gives whatever of the page fits. A client can write `**,-page.total`.
-- **Should printing have a limit too?** It has none, since `max_work` is about `parse`, and `**`
-  counts nothing. The standard form spells out each whole record of plain fields, so if a root has
-  `id` and 1,000 records of 1,000 plain fields, `**,-id` parses at once and prints a million names.
-  Printing those records as `**` would end that, but would change the standard form.
+- **Should names that differ only in half a surrogate pair count as a repeat?** They do. Such a half
+  isn't a character, so where a response's names are compared or matched, it's read as U+FFFD, and
+  `{"\ud800":1,"\ud801":2}` isn't valid JSON. In a plain field's value, each half is kept.
 
 ## Rules that must always hold
 1. A field that I excluded is never wanted, wherever I wrote the exclusion.
@@ -23,6 +19,14 @@
 9. No request, however short, gets more than `max_work` fields written out for it.
 10. An error's message never repeats more than 64 characters of an unknown name in a selection or a
     path.
+11. A trimmed response has every wanted field that the original had, with plain values unchanged,
+    and no other field.
+12. Trimming a trimmed response by a subset of its mask gives the same as trimming the original by
+    that subset.
+13. A field is listed exactly when the mask says that it's wanted.
+14. No trimming error holds a value or an undeclared name from the response.
+15. Listing and trimming never crash or loop, and their time doesn't grow with the number of paths
+    that `**` stands for.
 
 ## Other rules
 - Groups under the same field are merged before defaults apply, so `author(-id),author(email)` is
@@ -38,7 +42,8 @@
   group or a path under a plain field at its `(` or `.`.
 - A record with only exclusions and no room for its defaults is reported at its first name outside
   an exclusion, and only if the text has no other mistake. It's an error even if the record is also
-  excluded, or if a preset has its bare name. A preset's own text may have such a record.
+  excluded, if a `**` covers it, as in `**,page(-total)`, or if a preset has its bare name. A
+  preset's own text may have such a record.
 - A `SchemaError` prints the names that the service declared whole and unescaped, even an unknown
   type or default. An unknown name in a preset's text is printed as a client's is.
 - `wants` answers false for a real path that's past the depth limit.
@@ -61,3 +66,8 @@
   what's in a record that's excluded whole. Both are 0 if the root has `-*` or `-**`.
 - Masks from two `Schema.new` calls can be combined if the types, their order, the root and the
   depth limit are the same. Presets, `max_expansion` and `max_work` may differ.
+- Only an empty path is the root. One of just whitespace is a bad path, as it is for `wants`.
+- A path to a plain field is an error for listing and trimming even if it's past the depth limit.
+- Trimming reports a bad path ahead of anything that's wrong with the response.
+- The starting record has to be an object, `null` or a list of those, even if it isn't wanted.
+- A response that starts with a byte-order mark isn't valid JSON.
