@@ -20,6 +20,7 @@ import ./core/paths { FieldPath, shape_of }
 import ./core/printer
 import ./core/problem
 import ./core/tree { Operation, Shape, Tree, combine, fits, is_combination, is_subset, is_within }
+import ./core/view { View }
 import ./core/work { Budget }
 
 pub type Field = declaration.Field
@@ -208,7 +209,15 @@ pub fn Mask.wants(self, path: Str) -> Bool fails SelectionError {
     paths.room_goes_by_length(steps, @layout, @layout.root)
   }
 
-  parser.parse_path(path, @layout) is some(slots) and @tree.has(slots)
+  parser.parse_path(path, @layout).slots is some(slots) and @tree.has(slots)
+}
+
+// Returns the wanted fields of the record at a dotted path, one level down, in declared order. An
+// empty path is the root. A record that isn't wanted, or is past the depth limit, has none.
+//
+// It fails as `wants` does, and also if the path leads to a plain field.
+pub fn Mask.wanted_fields(self, path: Str = "") -> List<Field> fails SelectionError {
+  View.at(path, @tree, @layout).wanted_fields(@layout)
 }
 
 pub fn Mask.is_empty(self) -> Bool { @tree is :nothing }

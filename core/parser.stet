@@ -67,14 +67,23 @@ pub fn parse(
   fail parser.error(:expected_comma, end)
 }
 
-// Reads one dotted path, and returns the path of that field in a Tree. Returns none if the depth
-// limit leaves it out of every mask.
-pub fn parse_path(text: Str, layout: Layout) -> List<Size>? fails SelectionError {
+// The field that a dotted path leads to.
+pub data Target {
+  // Its path in a Tree. That's none if the depth limit leaves it out of every mask.
+  slots: List<Size>?,
+  // The record that declares it, and its position there.
+  scope: Scope,
+  at: Size,
+  // Where the path's last name starts.
+  offset: Size,
+}
+
+pub fn parse_path(text: Str, layout: Layout) -> Target fails SelectionError {
   spec whole = path_in(text, layout, layout.root)
 
   claim succeeds == (whole is not none)
   claim if succeeds and whole is some(path) {
-    result
+    result.slots
       == if has_room(path, layout.root) { some(route_of(path, layout, layout.root)) } else { none }
   }
 
@@ -95,12 +104,13 @@ pub fn parse_path(text: Str, layout: Layout) -> List<Size>? fails SelectionError
     }
 
     spec unread = rest
+    offset = parser.next_offset()
     at = parser.field_position(scope)
     if layout.slot(scope, at) is some(slot) { slots.push(slot) } else { is_within_limit = false }
 
     dot = parser.next_offset()
     if parser.input.is_at_end() {
-      return if is_within_limit { slots } else { none }
+      return Target { slots: if is_within_limit { slots } else { none }, scope, at, offset }
     }
 
     if not parser.input.eat(".") { fail parser.error(:expected_dot, dot) }

@@ -99,6 +99,15 @@ pub fn Tree.child(self, at: Size) -> read Tree {
   if self is :mixed(record) { record.children[at] } else { self }
 }
 
+// Returns the tree of the field at this path.
+pub fn Tree.descendant(self, path: [Size]) -> read Tree {
+  require path.size <= highest_max_depth
+  proved require stays_inside(self, path)
+  decreases path.size
+
+  if path.is_empty() { self } else { @child(path[0]).descendant(path[1..]) }
+}
+
 // The claims are written in terms of these definitions, which are never compiled.
 
 // The fields of a record, down to the depth limit. A plain field has none.

@@ -180,6 +180,38 @@ test "masks combine and compare as the model's sets do" (seed: u32) {
   }
 }
 
+// Lists the record at a path, and each one inside it, to one level past the limit.
+fn expect_listings(mask: Mask, paths: Set<Text>, world: World, place: Place) {
+  fields = world.record(place.record).fields
+  listed = mask.wanted_fields(place.path.join("."))
+  expect listed == fields.filter(field => is_wanted(place.path + [field.name], paths))
+  expect listed == fields.filter(field => mask.wants((place.path + [field.name]).join(".")))
+
+  if place.path.size > world.max_depth { return }
+  for field in fields.filter(it => it.record is not none) {
+    expect_listings(mask, paths, world, place.inside(field.name, world))
+  }
+}
+
+// Whether a path is one of a mask's plain fields, or a record around one.
+pub fn is_wanted(names: [Text], paths: Set<Text>) -> Bool {
+  path = names.join(".")
+  paths.any(it => it == path or it.starts_with("{path}."))
+}
+
+test "a field is listed exactly when it's wanted, in a parsed or a combined mask" (seed: u32) {
+  var rng = random.new(seed)
+  for service in draw_services(edit rng) {
+    (world, schema) = (service.world, service.schema())
+    a = draw_sample(edit rng, service)
+    b = draw_sample(edit rng, service)
+    root = Place { record: world.root }
+    mask = schema.parse(a.text)
+    expect_listings(mask, a.paths, world, root)
+    expect_listings(mask.without(schema.parse(b.text)), a.paths.difference(b.paths), world, root)
+  }
+}
+
 test "a preset means what its text would, at the root and inside any record" (seed: u32) {
   var rng = random.new(seed)
   for service in draw_services(edit rng) {

@@ -1,0 +1,89 @@
+import fieldmask { Mask, RecordType, Schema, SelectionError, nested, plain }
+import ./world { boxes }
+
+// Users and comments are both recursive, and `meta` is a plain field that may hold an object.
+pub fn posts() -> Schema {
+  post_fields = [
+    plain("id"),
+    plain("title"),
+    plain("meta"),
+    nested("author", "User"),
+    nested("comments", "Comment"),
+  ]
+
+  types = [
+    RecordType { name: "Post", fields: post_fields },
+    RecordType {
+      name: "User",
+      fields: [plain("id"), plain("name"), plain("email"), nested("manager", "User")],
+      defaults: ["id", "name"],
+    },
+    RecordType {
+      name: "Comment",
+      fields: [plain("text"), plain("email"), nested("replies", "Comment")],
+      defaults: ["text"],
+    },
+  ]
+
+  Schema.new(types, "Post", max_depth: 3)
+}
+
+pub fn sample_mask() -> Mask { posts().parse("id,author(name),comments(*,-email)") }
+
+// This stands for about 2^100 paths, and its schema allows a parse no work at all.
+pub fn all_nodes() -> Mask {
+  fields = [plain("id"), nested("l", "Node"), nested("r", "Node")]
+  Schema.new([RecordType { name: "Node", fields }], "Node", 100, max_work: 0).parse("**")
+}
+
+fn listing_error(path: Str) -> Text {
+  _ = sample_mask().wanted_fields(path) catch e { return "{e}" }
+  "listed"
+}
+
+test "a record's wanted fields are listed in declared order, with their types" {
+  root = [plain("id"), nested("author", "User"), nested("comments", "Comment")]
+  expect sample_mask().wanted_fields() == root
+  expect posts().parse("comments,author,id").wanted_fields("") == root
+  expect sample_mask().wanted_fields(each("comments", " comments "))
+    == [plain("text"), nested("replies", "Comment")]
+}
+
+test "a record that isn't wanted, or is past the depth limit, has no wanted fields" {
+  expect sample_mask().wanted_fields(each("author.manager", "comments.replies.replies")).is_empty()
+  expect posts().parse("**").wanted_fields("author{".manager".repeat(each(2, 3, 500))}").is_empty()
+  expect posts().parse("-*").wanted_fields(each("", "author")).is_empty()
+}
+
+test "a record that the depth limit has no room for isn't listed" {
+  expect posts().parse("**").wanted_fields("author.manager")
+    == [plain("id"), plain("name"), plain("email")]
+
+  // The box comes first, and needs three levels.
+  expect boxes(2).schema().parse("b,pair.x").wanted_fields() == [plain("b"), nested("pair", "pair")]
+}
+
+test listing_error {
+  "author.nmae"                  => "column 8: User has no field 'nmae'"
+  "author.name"                  => "column 8: 'name' in User has no fields inside it"
+  "author . name "               => "column 10: 'name' in User has no fields inside it"
+  "id"                           => "column 1: 'id' in Post has no fields inside it"
+  "author.manager.manager.email" => "column 24: 'email' in User has no fields inside it"
+}
+
+test "a bad path fails as it does for wants" {
+  path = each(" ", "author.", ".author", "id.x", "id,title", "author(name)", "*", "-author", "x")
+  mask = sample_mask()
+  _ = mask.wants(path) catch e {
+    expect mask.wanted_fields(path) fails e
+    return
+  }
+
+  panic("each of those paths is bad")
+}
+
+test "listing doesn't write out what ** stands for" {
+  expect all_nodes().wanted_fields(each("", "l{".r".repeat(97)}"))
+    == [plain("id"), nested("l", "Node"), nested("r", "Node")]
+  expect all_nodes().wanted_fields("l{".r".repeat(98)}") == [plain("id")]
+}
