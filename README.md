@@ -65,6 +65,7 @@ once its groups and presets are merged.
 | `schema.parse(text)` | Returns a mask, or fails with a `SelectionError`, which has a `problem`, a byte `offset`, a `line` and a `column`. It prints as `column 11: User has no field 'nmae'`. |
 | `mask.wants(path)` | Says whether a field, or any part of a record, is wanted. It fails if the schema has no such path. |
 | `mask.wanted_fields(path)` | Lists a record's wanted fields, one level down, in declared order. Each is a `Field`, with its `name` and, if it holds records, their type in `record`. |
+| `mask.trim(response, path)` | Takes JSON text, and returns it with only the wanted fields, or fails with a `ResponseError`. |
 | `a.intersect(b)`, `a.union(b)`, `a.without(b)` | Combine masks, or fail with `DifferentSchemas`. |
 | `a == b`, `a.is_subset_of(b)`, `mask.is_empty()` | Compare masks by their fields. |
 | `mask.text()`, `"{mask}"` | Prints the standard form. |

@@ -20,6 +20,7 @@ import ./core/paths { FieldPath, shape_of }
 import ./core/printer
 import ./core/problem
 import ./core/tree { Operation, Shape, Tree, combine, fits, is_combination, is_subset, is_within }
+import ./core/trimmer
 import ./core/view { View }
 import ./core/work { Budget }
 
@@ -30,6 +31,7 @@ pub type SchemaError = declaration.SchemaError
 pub type Member = problem.Member
 pub type Problem = problem.Problem
 pub type SelectionError = problem.SelectionError
+pub type ResponseError = trimmer.ResponseError
 
 // Declares a field that has no fields inside it.
 pub fn plain(name: Str) -> Field { Field { name } }
@@ -218,6 +220,16 @@ pub fn Mask.wants(self, path: Str) -> Bool fails SelectionError {
 // It fails as `wants` does, and also if the path leads to a plain field.
 pub fn Mask.wanted_fields(self, path: Str = "") -> List<Field> fails SelectionError {
   View.at(path, @tree, @layout).wanted_fields(@layout)
+}
+
+// Returns a JSON response with only the wanted fields, and no whitespace. The response is the
+// record at `path`, which is read as `wanted_fields` reads it. Like any field that holds records,
+// it may be an object, `null`, or a list of those or of further lists.
+//
+// A bad path is a SelectionError, and a bad response is a ResponseError. Neither is the client's
+// fault.
+pub fn Mask.trim(self, response: Str, path: Str = "") -> Text fails SelectionError | ResponseError {
+  trimmer.trim(response, View.at(path, @tree, @layout), @layout)
 }
 
 pub fn Mask.is_empty(self) -> Bool { @tree is :nothing }
