@@ -97,9 +97,9 @@ pub fn draw_accepted(edit rng: Rng, service: Service) -> List<Item> {
   }
 }
 
-data Sample { text: Text, paths: Set<Text> }
+pub data Sample { text: Text, paths: Set<Text> }
 
-fn draw_sample(edit rng: Rng, service: Service) -> Sample {
+pub fn draw_sample(edit rng: Rng, service: Service) -> Sample {
   items = if rng.chance(0.05) { [] } else { draw_accepted(edit rng, service) }
   Sample { text: text_of(items), paths: paths_of(items, service) }
 }
