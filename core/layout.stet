@@ -290,6 +290,23 @@ pub fn Layout.slot(self, scope: Scope, at: Size) -> Size? {
   fields[..at].count(field => scope.has_room_for(field))
 }
 
+// Returns the slot of each of this scope's fields, in one pass.
+pub fn Layout.slots(self, scope: Scope) -> List<Size?> {
+  proved require @has(scope)
+
+  var slots = List<Size?>(), next = 0
+  for field in @record(scope).fields {
+    if scope.has_room_for(field) {
+      slots.push(next)
+      next += 1
+    } else {
+      slots.push(none)
+    }
+  }
+
+  slots
+}
+
 // Returns the scope inside one of this scope's fields, or none if that's a plain field. Past the
 // depth limit, no levels are left.
 pub fn Scope.inside(self, field: Field) -> Scope? {

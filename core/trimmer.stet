@@ -1,6 +1,6 @@
 // Writes out just the wanted parts of a JSON response.
 import json { Items, Members, Node }
-import ./layout { Layout }
+import ./layout { Layout, Scope }
 import ./view { View }
 
 // What can be wrong with a service's own response. None of these holds anything that came from it,
@@ -51,7 +51,22 @@ pub fn trim(response: Str, start: View, layout: Layout) -> Text fails ResponseEr
 // Each list and object that this passes up through puts its own step, `[2]` or `.name`, in front.
 type NotARecord { place: Text = "" }
 
-type Trimmer { layout: read Layout, out: Text = "" }
+type Trimmer {
+  layout: read Layout,
+  out: Text = "",
+  // The slots of each scope that's been met. Counting them for each member would take the square of
+  // a record's width.
+  slots: Map<Scope, List<Size?>> = Map(),
+}
+
+fn Trimmer.slot(edit self, scope: Scope, at: Size) -> Size? {
+  if @slots.get(scope) is some(known) { return known[at] }
+
+  slots = @layout.slots(scope)
+  slot = slots[at]
+  @slots[scope] = slots
+  slot
+}
 
 // Writes a value that stands where records belong.
 fn Trimmer.records(edit self, node: Node, view: View) fails NotARecord {
@@ -79,7 +94,7 @@ fn Trimmer.object(edit self, members: Members, view: View) fails NotARecord {
   start = @out.size
   for member in members {
     at = record.positions.get(member.name) else continue
-    slot = @layout.slot(view.scope, at) else continue
+    slot = @slot(view.scope, at) else continue
     tree = view.tree.child(slot)
     if tree is :nothing { continue }
 
