@@ -1,7 +1,8 @@
 # fieldmask
 A Stet package that lets an API's clients say which fields they want. It parses a selection such as
 `id,author(name),comments(*,-email)` against your schema, into a mask that you can query, combine,
-compare and print. It uses no ports.
+compare and print. A mask also lists the fields to load, and trims your JSON response to them. The
+package uses no ports.
 
 Add it to a program with `stet add PATH/TO/THIS/FOLDER local/fieldmask`.
 
@@ -27,10 +28,19 @@ fn main() {
   mask = asked.intersect(allowed)
   Console.print("{mask}")  // id,author(name)
   Console.print("{mask.wants("author.email")}")  // false
+
+  // Build your queries from these.
+  Console.print("{mask.wanted_fields().map(field => field.name)}")  // ["id", "author"]
+  Console.print("{mask.wanted_fields("author").map(field => field.name)}")  // ["name"]
+
+  response = `{"id":7,"token":"s3","author":{"name":"Ann","email":"ann@example.com"}}`
+  body = mask.trim(response) catch e { return Console.print("500 {e}") }
+  Console.print(body)  // {"id":7,"author":{"name":"Ann"}}
 }
 ```
 
-demo/main.stet is a larger example, which filters a post by each of its arguments. To build it:
+demo/main.stet is a larger example, which filters a post by each of its arguments, and then trims
+its JSON. To build it:
 
     stet build demo/main.stet -o tmp/demo
     tmp/demo 'id,author(name),comments(*,-email)' 'id,author(nmae)'
@@ -98,6 +108,39 @@ the whole name, unescaped.
 The standard form has the fields in their declared order, in groups, with no spaces. A wholly wanted
 record that has records inside it prints as `**`, and the empty mask prints as `-*`. It reads back as
 the same mask under the same schema, so it makes a good cache key.
+
+## Listing and trimming
+Both calls start at the root, or at the record whose dotted `path` you give. An empty path is the
+root. A bad path fails with a `SelectionError`, as it does for `wants`, and a path to a plain field
+fails at its last name. A record that isn't wanted, or is past the depth limit, just has no wanted
+fields. They work on any mask, `max_work` doesn't apply, and their time doesn't grow with the number
+of paths that `**` stands for.
+
+`trim` follows these rules:
+- The response, like any field that holds records, may be an object, `null`, or a list of those or
+  of further lists. Lists keep their length and order, and don't count toward the depth limit.
+- An object keeps just its wanted members, in the order they came, and may end up as `{}`. Nothing
+  is added for a wanted field that's missing.
+- A member that its type doesn't declare is dropped, even under `**`. Names match exactly, once
+  their JSON escapes are read, so `"author.name"` is one undeclared name.
+- A record that isn't wanted, or that the depth limit has no room for, is dropped with its name,
+  whatever it holds.
+- **A wanted plain field keeps its whole value,** even an object or a list.
+- There's no whitespace between tokens. Numbers keep their exact spelling. Strings keep their
+  characters, though their escapes may change.
+
+A `ResponseError` is your service's fault, and never holds a value or an undeclared name from the
+response. Nothing is returned with it.
+
+| Case | It prints as | When |
+|-|-|-|
+| `invalid_json` | `the response isn't valid JSON` | It isn't JSON, or any object in it repeats a name. |
+| `nested_too_deeply` | `the response is nested too deeply` | It has more than 256 levels of objects and lists, anywhere. If it's also invalid, either may be reported. |
+| `too_large` | `the response is too large` | It has 1 GiB or more. |
+| `expected_record(place)` | `[1].comments[2]: expected a record` | None of those apply, and a string, a number or a boolean stands in place of the starting record or of a wanted one. The place is the first such in the text, with positions from 0. At the very top, it's empty, and only `expected a record` is printed. |
+
+**A response has to be smaller than 1 GiB,** which is the limit of Stet's JSON reader. It's read
+whole, and trimming takes several times its size in memory.
 
 ## What's proved, and what's tested
 These are proved for every schema, text and mask:

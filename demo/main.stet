@@ -1,10 +1,11 @@
 // A service that answers each of its arguments as if it were a client's `?fields=`. It never gives
 // out an author's e-mail address.
 import fieldmask { Mask, Preset, RecordType, Schema, nested, plain }
+import json { Json }
 
 data User { id: Int, name: Text, email: Text }
 data Comment { text: Text, email: Text, replies: List<Comment> = [] }
-data Post { id: Int, title: Text, author: User, comments: List<Comment> }
+data Post is Json { id: Int, title: Text, author: User, comments: List<Comment> }
 
 fn post_schema() -> Schema {
   types = [
@@ -70,7 +71,9 @@ fn answer(schema: Schema, allowed: Mask, fields: Str) {
   asked = schema.parse(fields) catch e { return Console.print("400 {e}") }
   mask = asked.intersect(allowed)
   Console.print("200 {mask}")
-  print_post(mask, sample_post())
+  post = sample_post()
+  print_post(mask, post)
+  Console.print("  {mask.trim(json.encode_deep(post))}")
 }
 
 fn main() {

@@ -14,6 +14,7 @@ test "a client gets what it asks for" {
       author.name = Ann
       comments.text = Very useful.
       comments.replies.text = Thanks!
+      \{"id":7,"author":\{"name":"Ann"},"comments":[\{"text":"Very useful.","replies":[\{"text":"Thanks!"}]}]}
 
     """
 }
