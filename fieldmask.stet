@@ -219,6 +219,13 @@ pub fn Mask.wants(self, path: Str) -> Bool fails SelectionError {
 //
 // It fails as `wants` does, and also if the path leads to a plain field.
 pub fn Mask.wanted_fields(self, path: Str = "") -> List<Field> fails SelectionError {
+  spec asked = notation.record_path_in(path, @layout)
+
+  claim succeeds == (asked is not none)
+
+  // A field is listed exactly when `has` is true of its path.
+  claim if succeeds and asked is some(steps) { view.is_listing(result, steps, @tree, @layout) }
+
   View.at(path, @tree, @layout).wanted_fields(@layout)
 }
 

@@ -35,6 +35,13 @@ pub spec fn path_in(text: [u8], layout: Layout, scope: Scope) -> [Step]? {
   [step] + try path_in(rest[1..], layout, below(scope, step))
 }
 
+// The same for the path of a record, which is empty for the root.
+pub spec fn record_path_in(text: [u8], layout: Layout) -> [Step]? {
+  if text.is_empty() { return [] }
+  path = try path_in(text, layout, layout.root)
+  if path[path.size - 1].field.record is none { none } else { path }
+}
+
 proof fn no_dots_before(text: [u8]) {
   claim text.count_of('.') == after_space(after_name(after_space(text))).count_of('.')
 

@@ -13,7 +13,7 @@ import ./notation {
   Reading, Term, after_name, after_space, first_name, path_in, read_group, read_item, read_list,
   read_more, read_term, term_in,
 }
-import ./paths { Step, has_room, route_of }
+import ./paths { Step, has_room, route_of, scope_after }
 import ./selection as selections { Selection }
 import ./problem { Member, Problem, SelectionError }
 import ./work { Budget }
@@ -87,6 +87,8 @@ pub fn parse_path(text: Str, layout: Layout) -> Target fails SelectionError {
       == if has_room(path, layout.root) { some(route_of(path, layout, layout.root)) } else { none }
   }
 
+  claim if succeeds and whole is some(path) { result.is_end_of(path, layout, layout.root) }
+
   var parser = Parser { input: scan.new(text), layout, presets: no_presets }
   var scope = layout.root, slots = List<Size>(), is_within_limit = true
   loop {
@@ -101,6 +103,11 @@ pub fn parse_path(text: Str, layout: Layout) -> Target fails SelectionError {
         and if is_within_limit {
           route_of(path, layout, layout.root) == slots + route_of(left, layout, scope)
         }
+    }
+
+    invariant if whole is some(path) and rest is some(left) {
+      path[path.size - 1] == left[left.size - 1]
+        and scope_after(path, layout.root) == scope_after(left, scope)
     }
 
     spec unread = rest

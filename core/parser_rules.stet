@@ -23,6 +23,13 @@ pub spec fn Presets.reads_as(
   is_known(written, Int(scope.record), layout) and selection.means(written, layout, scope)
 }
 
+// Whether this is the field of a path's last step.
+pub spec fn Target.is_end_of(self, path: [Step], layout: Layout, root: Scope) -> Bool {
+  path.last() is some(last)
+    and layout.fields_in(@scope).get(@at) == some(last.field)
+    and scope_after(path, root) == (@scope.inside(last.field) else @scope)
+}
+
 spec fn Parser.can_read(self, scope: Scope) -> Bool {
   @layout.has(scope) and scope.levels <= @layout.root.levels and @presets.are_true(@layout)
 }

@@ -269,3 +269,46 @@ pub proof fn contains_records_above(
     )
   }
 }
+
+pub proof fn record_follows_route(tree: Tree, path: [Step], layout: Layout, scope: Scope) {
+  require fits(tree, shape_of(layout, scope)), is_path(path, layout, scope)
+  require not is_plain_path(path, layout, scope)
+  decreases path.size
+
+  spec inner = tree_after(tree, path, layout, scope)
+  claim fits(inner, shape_of(layout, scope_after(path, scope)))
+  claim if has_room(path, scope) { inner == descendant_of(tree, route_of(path, layout, scope)) }
+  claim if tree is :nothing or not has_room(path, scope) { inner is :nothing }
+
+  if path.first() is some(step) {
+    prove route_of(path, layout, scope)[1..] == route_of(path[1..], layout, below(scope, step))
+    if scope.has_room_for(step.field) {
+      field_has_slot(layout, scope, step.at, layout.fields_in(scope).size)
+      spec child = child_of(tree, layout.slots_before(scope, step.at))
+      record_follows_route(child, path[1..], layout, below(scope, step))
+    } else {
+      record_follows_route(:nothing, path[1..], layout, below(scope, step))
+    }
+  }
+}
+
+// What a tree says of a record's field follows from the part of it that's at that record.
+pub proof fn one_step_further(tree: Tree, path: [Step], last: Step, layout: Layout, scope: Scope) {
+  decreases path.size
+
+  spec inside = scope_after(path, scope)
+  spec child = child_of(tree_after(tree, path, layout, scope), layout.slots_before(inside, last.at))
+  spec longer = path + [last]
+  claim scope_after(longer, scope) == below(inside, last)
+  claim if inside.has_room_for(last.field) { tree_after(tree, longer, layout, scope) == child }
+  claim contains(tree, longer, layout, scope)
+    == (inside.has_room_for(last.field) and child is not :nothing)
+  claim if tree is :nothing { child is :nothing }
+
+  if path.first() is some(step) {
+    prove longer[1..] == path[1..] + [last]
+    spec next = child_of(tree, layout.slots_before(scope, step.at))
+    spec kept = if scope.has_room_for(step.field) { next } else { Tree.nothing }
+    one_step_further(kept, path[1..], last, layout, below(scope, step))
+  }
+}

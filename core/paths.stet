@@ -3,9 +3,9 @@ part path_proofs
 
 import ./layout { Field, Layout, Scope, has_true_depth }
 import ./tree {
-  Operation, Route, Shape, Tree, are_alike, child_of, different_trees_differ_in_a_field, fits,
-  holds, is_combination, is_within, keeps, leads_to_plain_field, path_where_they_differ,
-  stays_inside,
+  Operation, Route, Shape, Tree, are_alike, child_of, descendant_of,
+  different_trees_differ_in_a_field, fits, holds, is_combination, is_within, keeps,
+  leads_to_plain_field, path_where_they_differ, stays_inside,
 }
 
 // One name of a path: a field, and the position at which its type declares it.
@@ -40,6 +40,20 @@ pub spec fn contains(tree: Tree, path: [Step], layout: Layout, scope: Scope) -> 
 
 // The scope of the steps after this one. A plain field has none after it, so any scope will do.
 pub spec fn below(scope: Scope, step: Step) -> Scope { scope.inside(step.field) else scope }
+
+// The scope of the steps after a whole path.
+pub spec fn scope_after(path: [Step], scope: Scope) -> Scope {
+  step = path.first() else return scope
+  scope_after(path[1..], below(scope, step))
+}
+
+// The part of a tree that's at the end of a path.
+pub spec fn tree_after(tree: Tree, path: [Step], layout: Layout, scope: Scope) -> Tree {
+  step = path.first() else return tree
+  child = child_of(tree, layout.slots_before(scope, step.at))
+  kept = if scope.has_room_for(step.field) { child } else { Tree.nothing }
+  tree_after(kept, path[1..], layout, below(scope, step))
+}
 
 // Whether the depth limit leaves room for each field on a path.
 pub spec fn has_room(path: [Step], scope: Scope) -> Bool {

@@ -104,6 +104,7 @@ pub fn Tree.descendant(self, path: [Size]) -> read Tree {
   require path.size <= highest_max_depth
   proved require stays_inside(self, path)
   decreases path.size
+  claim result == descendant_of(self, path)
 
   if path.is_empty() { self } else { @child(path[0]).descendant(path[1..]) }
 }

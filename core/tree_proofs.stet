@@ -5,6 +5,11 @@ pub spec fn child_of(tree: Tree, at: Int) -> Tree {
   if tree is :mixed(record) and 0 <= at < record.children.size { record.children[at] } else { tree }
 }
 
+pub spec fn descendant_of(tree: Tree, path: [Size]) -> Tree {
+  at = path.first() else return tree
+  descendant_of(child_of(tree, at), path[1..])
+}
+
 spec fn first_difference(a: Tree, b: Tree, shape: Shape) -> Int? {
   range_list(0, shape.fields.size).find_where(at => child_of(a, at) != child_of(b, at))
 }

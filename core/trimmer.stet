@@ -103,7 +103,7 @@ fn Trimmer.object(edit self, members: Members, view: View) fails NotARecord {
     json.quote_into(edit @out, field.name)
     @out.push(':')
     if view.scope.inside(field) is some(scope) {
-      @records(member.value, View { tree, scope }) catch e {
+      @records(member.value, View { ..view, tree, scope }) catch e {
         fail NotARecord { place: ".{field.name}{e.place}" }
       }
     } else {
