@@ -293,9 +293,12 @@ pub fn Layout.slot(self, scope: Scope, at: Size) -> Size? {
 // Returns the slot of each of this scope's fields, in one pass.
 pub fn Layout.slots(self, scope: Scope) -> List<Size?> {
   proved require @has(scope)
+  claim result.size == @fields_in(scope).size and @are_slots(result, scope)
 
   var slots = List<Size?>(), next = 0
-  for field in @record(scope).fields {
+  for at, field in @record(scope).fields {
+    invariant slots.size == at and next == @slots_before(scope, at) and @are_slots(slots, scope)
+
     if scope.has_room_for(field) {
       slots.push(next)
       next += 1

@@ -19,6 +19,14 @@ pub spec fn Layout.slots_before(self, scope: Scope, at: Int) -> Int {
   if 0 <= at <= fields.size { fields[..at].count(field => scope.has_room_for(field)) } else { 0 }
 }
 
+// Whether these are the slots of a scope's first fields.
+pub spec fn Layout.are_slots(self, slots: [Size?], scope: Scope) -> Bool {
+  slots.size <= @fields_in(scope).size and every at, found in slots {
+    (found is not none) == scope.has_room_for(@fields_in(scope)[at])
+      and (found is not some(slot) or slot == @slots_before(scope, at))
+  }
+}
+
 // Whether the layout has the types, fields and defaults that were declared, and no others.
 pub spec fn Layout.is_declared_by(self, types: [RecordType], root: Str, max_depth: Int) -> Bool {
   @records.size == types.size

@@ -1,6 +1,7 @@
 // Writes out just the wanted parts of a JSON response.
 import json { Items, Members, Node }
 import ./layout { Layout, Scope }
+import ./paths { Step }
 import ./view { View }
 
 // What can be wrong with a service's own response. None of these holds anything that came from it,
@@ -27,10 +28,15 @@ ResponseError is Shown {
 // The most levels of objects and lists that a response may have.
 const max_nesting = 256
 
+// How many more of those may be opened. The recursion counts these down.
+type Nesting = Int where 0 <= it <= max_nesting
+
 // `from_request` is what refuses a byte-order mark, which isn't JSON.
 const strict = json.Options { max_depth: max_nesting, from_request: true }
 
 pub fn trim(response: Str, start: View, layout: Layout) -> Text fails ResponseError {
+  proved require start.is_true(layout)
+
   // The reader's own error can quote the response, so only its cause is passed on.
   document = json.parse_with(response, strict) catch e {
     fail match e.cause {
@@ -41,7 +47,7 @@ pub fn trim(response: Str, start: View, layout: Layout) -> Text fails ResponseEr
   }
 
   var trimmer = Trimmer { layout }
-  trimmer.records(document.root(), start) catch e {
+  trimmer.records(document.root(), start, max_nesting) catch e {
     fail ResponseError.expected_record(e.place.trim_prefix("."))
   }
 
@@ -58,8 +64,14 @@ type Trimmer {
   // a record's width.
   slots: Map<Scope, List<Size?>> = Map(),
 }
+  claim every scope, known in @slots {
+    known.size == @layout.fields_in(scope).size and @layout.are_slots(known, scope)
+  }
 
 fn Trimmer.slot(edit self, scope: Scope, at: Size) -> Size? {
+  proved require at < @layout.fields_in(scope).size
+  claim result == @layout.slot(scope, at)
+
   if @slots.get(scope) is some(known) { return known[at] }
 
   slots = @layout.slots(scope)
@@ -69,41 +81,71 @@ fn Trimmer.slot(edit self, scope: Scope, at: Size) -> Size? {
 }
 
 // Writes a value that stands where records belong.
-fn Trimmer.records(edit self, node: Node, view: View) fails NotARecord {
+fn Trimmer.records(edit self, node: Node, view: View, nesting: Nesting) fails NotARecord {
+  proved require view.is_true(@layout) and is_readable(node, nesting)
+  decreases 2 * nesting + 1
+
   match node.value() {
     :null => @out.add("null")
-    :list(items) => @list(items, view)
-    :object(members) => @object(members, view)
+    :list(items) => @list(items, view, nesting - 1)
+    :object(members) => @object(members, view, nesting - 1)
     else => fail NotARecord {}
   }
 }
 
-fn Trimmer.list(edit self, items: Items, view: View) fails NotARecord {
+fn Trimmer.list(edit self, items: Items, view: View, nesting: Nesting) fails NotARecord {
+  spec offsets = items.remaining_offsets()
+
+  proved require view.is_true(@layout)
+  proved require items.is_in_fully_parsed_doc()
+    and (offsets.is_empty() or items.depth_left() == nesting)
+  decreases 2 * nesting + 2
+
   @out.push('[')
   for index, item in items {
+    invariant index <= offsets.size and _rest.remaining_offsets() == offsets[index..]
+    invariant _rest.is_in_fully_parsed_doc() and _rest.document_text() == items.document_text()
+    invariant index == offsets.size or _rest.depth_left() == nesting
+
     if index > 0 { @out.push(',') }
-    @records(item, view) catch e { fail NotARecord { place: "[{index}]{e.place}" } }
+    @records(item, view, nesting) catch e { fail NotARecord { place: "[{index}]{e.place}" } }
   }
 
   @out.push(']')
 }
 
-fn Trimmer.object(edit self, members: Members, view: View) fails NotARecord {
+fn Trimmer.object(edit self, members: Members, view: View, nesting: Nesting) fails NotARecord {
+  spec offsets = members.remaining_offsets()
+
+  proved require view.is_true(@layout)
+  proved require members.is_in_fully_parsed_doc()
+    and (offsets.is_empty() or members.depth_left() == nesting)
+  decreases 2 * nesting + 2
+
   record = @layout.record(view.scope)
   @out.push('{')
   start = @out.size
-  for member in members {
+  for index, member in members {
+    invariant index <= offsets.size and _rest.remaining_offsets() == offsets[index..]
+    invariant _rest.is_in_fully_parsed_doc() and _rest.document_text() == members.document_text()
+    invariant index == offsets.size or _rest.depth_left() == nesting
+
     at = record.positions.get(member.name) else continue
+    field = record.fields[at]
+    spec step = Step { at, field }
+    proof paths.one_step_further(view.root, view.path, step, @layout, @layout.root)
+
     slot = @slot(view.scope, at) else continue
+    proof paths.field_has_slot(@layout, view.scope, at, record.fields.size)
     tree = view.tree.child(slot)
     if tree is :nothing { continue }
 
-    field = record.fields[at]
     if @out.size > start { @out.push(',') }
     json.quote_into(edit @out, field.name)
     @out.push(':')
     if view.scope.inside(field) is some(scope) {
-      @records(member.value, View { ..view, tree, scope }) catch e {
+      inside = View { tree, scope, root: view.root, path: proof_only(view.path + [step]) }
+      @records(member.value, inside, nesting) catch e {
         fail NotARecord { place: ".{field.name}{e.place}" }
       }
     } else {
@@ -112,4 +154,10 @@ fn Trimmer.object(edit self, members: Members, view: View) fails NotARecord {
   }
 
   @out.push('}')
+}
+
+spec fn is_readable(node: Node, nesting: Int) -> Bool {
+  node.is_in_fully_parsed_doc()
+    and node.is_parsed_unless_too_deep()
+    and node.depth_left() == nesting
 }
