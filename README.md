@@ -163,6 +163,14 @@ These are proved for every schema, text and mask:
   same fields give equal masks.
 - **Combining masks fails exactly when their schemas differ** in their types, fields, defaults, root
   or depth limit, or in the order of their types or fields.
+- **A field is listed exactly when the mask wants it,** in declared order and with its type. Listing
+  fails only for text that isn't empty or the path of a record.
+- **A trimmed response has each wanted member of the original, and no other,** in the same order and
+  with plain values unchanged. Lists and `null` stay. This is proved for each response that doesn't
+  have half a surrogate pair, such as a lone `\ud83d`. Those that do are only tested.
+- **Trimming fails exactly when** its path is bad, or the response isn't JSON, repeats a name, is too
+  deep or too large, or has a string, a number or a boolean in place of the starting record or of a
+  wanted one.
 - **No call panics or loops forever,** and each recursion has a bounded depth.
 
 The proofs stop here:
@@ -172,6 +180,10 @@ The proofs stop here:
 - Printing is proved not to crash. That equal masks print identically, and that the text reads back,
   are only tested.
 - Cutting and escaping the name in an error's message is only tested.
+- Trimming a trimmed response by a subset of its mask gives the same as trimming the original, but
+  that's only tested. So is which error listing or trimming gives, its position or place, and that
+  it holds nothing private from the response. core/trimming.stet has what's claimed of trimming, in
+  terms of Stet's own JSON reader.
 - The claims and the parser share the lists of which characters are whitespace and which end a name,
   so those are only tested.
 - Nothing is proved about time or memory. That `max_expansion` and `max_work` are enforced is only
@@ -187,3 +199,6 @@ keeps plain sets of paths. They plant each kind of mistake at each point of thos
 expect its exact position. They check `max_expansion` and `max_work` against slow counts, and try
 recursive defaults at depth limits up to 100. test/large.stet runs selections of 5 MB and a depth of
 100.
+
+Generated responses are trimmed by a slow model too, from the root and from inside.
+test/responses.stet times responses of megabytes, 256 levels, and records of 20,000 fields.

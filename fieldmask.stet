@@ -21,6 +21,7 @@ import ./core/printer
 import ./core/problem
 import ./core/tree { Operation, Shape, Tree, combine, fits, is_combination, is_subset, is_within }
 import ./core/trimmer
+import ./core/trimming { Job }
 import ./core/view { View }
 import ./core/work { Budget }
 
@@ -236,6 +237,14 @@ pub fn Mask.wanted_fields(self, path: Str = "") -> List<Field> fails SelectionEr
 // A bad path is a SelectionError, and a bad response is a ResponseError. Neither is the client's
 // fault.
 pub fn Mask.trim(self, response: Str, path: Str = "") -> Text fails SelectionError | ResponseError {
+  spec asked = notation.record_path_in(path, @layout)
+  spec job = Job { text: response.bytes, mask: @tree, layout: @layout }
+
+  claim succeeds == (asked is some(steps) and job.is_accepted(steps))
+
+  // The answer has each member for which `has` is true of its path, and no other.
+  claim if succeeds and asked is some(steps) { job.gives(result, steps) }
+
   trimmer.trim(response, View.at(path, @tree, @layout), @layout)
 }
 
