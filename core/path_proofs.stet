@@ -281,7 +281,6 @@ pub proof fn record_follows_route(tree: Tree, path: [Step], layout: Layout, scop
   claim if tree is :nothing or not has_room(path, scope) { inner is :nothing }
 
   if path.first() is some(step) {
-    prove route_of(path, layout, scope)[1..] == route_of(path[1..], layout, below(scope, step))
     if scope.has_room_for(step.field) {
       field_has_slot(layout, scope, step.at, layout.fields_in(scope).size)
       spec child = child_of(tree, layout.slots_before(scope, step.at))
@@ -306,7 +305,6 @@ pub proof fn one_step_further(tree: Tree, path: [Step], last: Step, layout: Layo
   claim if tree is :nothing { child is :nothing }
 
   if path.first() is some(step) {
-    prove longer[1..] == path[1..] + [last]
     spec next = child_of(tree, layout.slots_before(scope, step.at))
     spec kept = if scope.has_room_for(step.field) { next } else { Tree.nothing }
     one_step_further(kept, path[1..], last, layout, below(scope, step))

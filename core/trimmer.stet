@@ -122,7 +122,6 @@ fn Trimmer.list(edit self, items: Items, view: View, nesting: Nesting) fails Not
     invariant index <= offsets.size and _rest.remaining_offsets() == offsets[index..]
     invariant _rest.is_in_fully_parsed_doc() and _rest.document_text() == items.document_text()
     invariant index == offsets.size or _rest.depth_left() == nesting
-    invariant every earlier in offsets[..index] { job.has_records(earlier, view.path, nesting) }
     invariant if job.has_whole_characters() {
       @out == old @out + "[" + job.items(offsets[..index], view.path, nesting)
     }
