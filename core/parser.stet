@@ -78,6 +78,7 @@ pub data Target {
   offset: Size,
 }
 
+// Reads one dotted path.
 pub fn parse_path(text: Str, layout: Layout) -> Target fails SelectionError {
   spec whole = path_in(text, layout, layout.root)
 
@@ -117,6 +118,11 @@ pub fn parse_path(text: Str, layout: Layout) -> Target fails SelectionError {
 
     dot = parser.next_offset()
     if parser.input.is_at_end() {
+      // The last name is the whole of what was left.
+      prove unread is some(left)
+        and left == [Step { at, field: layout.fields_in(scope)[at] }]
+        and route_of(left, layout, scope) == [layout.slots_before(scope, at)]
+        and has_room(left, scope) == scope.has_room_for(left[0].field)
       return Target { slots: if is_within_limit { slots } else { none }, scope, at, offset }
     }
 
