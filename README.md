@@ -168,9 +168,9 @@ These are proved for every schema, text and mask:
 - **A trimmed response has each wanted member of the original, and no other,** in the same order and
   with plain values unchanged. Lists and `null` stay. This is proved for each response that doesn't
   have half a surrogate pair, such as a lone `\ud83d`. Those that do are only tested.
-- **Trimming fails exactly when** its path is bad, or the response isn't JSON, repeats a name, is too
-  deep or too large, or has a string, a number or a boolean in place of the starting record or of a
-  wanted one.
+- **Trimming fails exactly when** its path is bad, or the response isn't JSON, repeats a name, is
+  too deep or too large, or has a string, a number or a boolean in place of the starting record or
+  of a wanted one.
 - **No call panics or loops forever,** and each recursion has a bounded depth.
 
 The proofs stop here:
