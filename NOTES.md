@@ -1,13 +1,15 @@
 # Notes
 
 ## Open questions about the spec
-- **Should names that differ only in half a surrogate pair count as a repeat?** They do. Such a half
-  isn't a character, so where a response's names are compared or matched, it's read as U+FFFD, and
-  `{"\ud800":1,"\ud801":2}` isn't valid JSON. In a plain field's value, each half is kept.
+- **May a client exclude a key?** It may. Keys are meant to come with any field of their record, but
+  an exclusion always wins (rule 1), so `title,-id` has no `id`. `without` can take a key out too.
+- **How does a mask print if it has a record without its key?** With the key excluded in its
+  declared place, as in `-id,title`. A plain `title` would read back with the key, against rule 3.
 
 ## Rules that must always hold
 1. A field that I excluded is never wanted, wherever I wrote the exclusion.
-2. I get each field that I asked for and didn't exclude, and no other.
+2. I get each field that I asked for and didn't exclude, and no other but the keys of the records
+   that those are in. I don't have to ask for those keys, and get each one that I didn't exclude.
 3. Selections that name the same fields are equal and print identically, and what's printed reads
    back as the same mask.
 4. An intersection wants just the fields that both masks want, so a client can't get past a mask of
@@ -16,7 +18,8 @@
 6. A mistake in a selection is an error at its exact position, and never a crash or a guess.
 7. No record that a client can name has defaults that take more than `max_expansion` fields.
 8. A record that I name and that starts from its defaults is never silently lost to the depth limit.
-9. No request, however short, gets more than `max_work` fields written out for it.
+9. No request, however short, gets more than `max_work` fields written out for it. Keys count
+   nothing toward this limit or `max_expansion`.
 10. An error's message never repeats more than 64 characters of an unknown name in a selection or a
     path.
 11. A trimmed response has every wanted field that the original had, with plain values unchanged,
@@ -27,12 +30,17 @@
 14. No trimming error holds a value or an undeclared name from the response.
 15. Listing and trimming never crash or loop, and their time doesn't grow with the number of paths
     that `**` stands for.
+16. A key never makes a selection want a record that it wouldn't want without keys.
+17. Declaring keys doesn't change which selections are accepted, or their errors. A schema with no
+    keys is untouched by the rules for them.
 
 ## Other rules
 - Groups under the same field are merged before defaults apply, so `author(-id),author(email)` is
   `author(-id,email)`, which is just the e-mail address.
 - Excluding part of a record, as in `-author.id`, doesn't ask for the rest of it.
 - A record with no wanted fields left isn't wanted.
+- Excluding a field doesn't exclude its record's key. A key that's asked for, even by a wildcard or
+  as a default, keeps its record wanted when all else there is excluded.
 - Names are case-sensitive. They can have any character except ASCII whitespace, ASCII control
   characters and `,.()*@`, and can't start with `-`.
 - Whitespace is a space, a tab, a line feed, a form feed or a carriage return. A selection of any
@@ -45,7 +53,7 @@
   excluded, if a `**` covers it, as in `**,page(-total)`, or if a preset has its bare name. A
   preset's own text may have such a record.
 - A `SchemaError` prints the names that the service declared whole and unescaped, even an unknown
-  type or default. An unknown name in a preset's text is printed as a client's is.
+  type, default or key. An unknown name in a preset's text is printed as a client's is.
 - `wants` answers false for a real path that's past the depth limit.
 - A schema is refused if some type's defaults never reach a plain field, or if the root's don't
   within the depth limit. So is one with a preset that's blank, or whose own text goes past that
@@ -64,10 +72,12 @@
 - Those last two leave out fields that the depth limit has no room for. The first also leaves out
   what's under a `**`, or under defaults that are all that their record has. The second leaves out
   what's in a record that's excluded whole. Both are 0 if the root has `-*` or `-**`.
-- Masks from two `Schema.new` calls can be combined if the types, their order, the root and the
-  depth limit are the same. Presets, `max_expansion` and `max_work` may differ.
+- Masks from two `Schema.new` calls can be combined if the types, their keys, their order, the root
+  and the depth limit are the same. Presets, `max_expansion` and `max_work` may differ.
 - Only an empty path is the root. One of just whitespace is a bad path, as it is for `wants`.
 - A path to a plain field is an error for listing and trimming even if it's past the depth limit.
 - Trimming reports a bad path ahead of anything that's wrong with the response.
 - The starting record has to be an object, `null` or a list of those, even if it isn't wanted.
+- Where a response's names are compared or matched, half a surrogate pair is read as U+FFFD, so
+  `{"\ud800":1,"\ud801":2}` repeats a name. In a plain field's value, each half is kept.
 - A response that starts with a byte-order mark isn't valid JSON.
