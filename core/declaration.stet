@@ -9,6 +9,8 @@ pub data RecordType {
   fields: List<Field>,
   // The fields that a client gets when it doesn't choose. If this is left out, it's the plain ones.
   defaults: List<Text>? = none,
+  // The plain field that identifies a record. A client gets it along with anything else inside.
+  key: Text? = none,
 }
 
 // A selection of a record type's fields, which clients write as `@name`.
@@ -30,6 +32,8 @@ pub type SchemaError =
   | empty_defaults(Text)
   | defaults_too_large(Text, Size)
   | invalid_preset(Member, SelectionError)
+  | unknown_key(Member)
+  | key_holds_records(Member)
 
 SchemaError is Shown {
   fn text(self) -> Text {
@@ -44,6 +48,8 @@ SchemaError is Shown {
       :defaults_too_large(name, limit) =>
         "the defaults of {name} expand past max_expansion, {limit} fields, within max_depth"
       :invalid_preset(it, error) => "in the preset @{it.name} of {it.record}, {error}"
+      :unknown_key(it) => "the key '{it.name}' isn't a field of {it.record}"
+      :key_holds_records(it) => "the key '{it.name}' of {it.record} has to be a plain field"
     }
   }
 }

@@ -44,6 +44,7 @@ pub data Field {
   name: Text,
   record: RecordId?,
   is_default: Bool,
+  is_key: Bool,
   // The fewest names in a path that starts with this field and ends at a plain one.
   depth: Depth = 1,
   // The same, for a path that follows only default fields after this one.
@@ -132,8 +133,15 @@ fn link(
     var inner: RecordId? = none
     if field.record is some(name) { inner = ids.get(name) else fail :unknown_type(name) }
     is_default = declared.defaults is none and inner is none
+    is_key = declared.key == some(field.name)
+    if is_key and inner is not none { fail :key_holds_records(member) }
+
     record.positions[field.name] = at
-    record.fields.push(Field { name: field.name, record: inner, is_default })
+    record.fields.push(Field { name: field.name, record: inner, is_default, is_key })
+  }
+
+  if declared.key is some(name) and not record.positions.has(name) {
+    fail :unknown_key(Member { record: declared.name, name })
   }
 
   defaults = declared.defaults else return record
@@ -249,6 +257,7 @@ fn signature_of(records: [Record]) -> Text {
       out.add(",{field.name}")
       if field.record is some(inner) { out.add(".{Int(inner)}") }
       if field.is_default { out.push('*') }
+      if field.is_key { out.push('@') }
     }
   }
 

@@ -11,7 +11,7 @@ spec fn record_spelling(record: Record) -> [u8] {
 spec fn fields_spelling(fields: [Field]) -> [u8] { fields.flat_map(field => field_spelling(field)) }
 
 spec fn field_spelling(field: Field) -> [u8] {
-  [','] + field.name + link_spelling(field) + default_spelling(field)
+  [','] + field.name + link_spelling(field) + default_spelling(field) + key_spelling(field)
 }
 
 spec fn link_spelling(field: Field) -> [u8] {
@@ -20,6 +20,10 @@ spec fn link_spelling(field: Field) -> [u8] {
 
 spec fn default_spelling(field: Field) -> [u8] {
   if field.is_default { ['*'] } else { [] }
+}
+
+spec fn key_spelling(field: Field) -> [u8] {
+  if field.is_key { ['@'] } else { [] }
 }
 
 spec fn is_word(text: [u8]) -> Bool {
@@ -33,7 +37,10 @@ spec fn ends_record(rest: [u8]) -> Bool { rest.is_empty() or rest[0] == '(' }
 spec fn ends_field(rest: [u8]) -> Bool { ends_record(rest) or rest[0] == ',' }
 
 spec fn is_same_field(a: Field, b: Field) -> Bool {
-  a.name == b.name and a.record == b.record and a.is_default == b.is_default
+  a.name == b.name
+    and a.record == b.record
+    and a.is_default == b.is_default
+    and a.is_key == b.is_key
 }
 
 spec fn are_same_fields(a: [Field], b: [Field]) -> Bool {
@@ -69,8 +76,8 @@ proof fn one_field(a: Field, after_a: [u8], b: Field, after_b: [u8]) {
   require is_word(a.name), is_word(b.name), ends_field(after_a), ends_field(after_b)
   claim is_same_field(a, b) and after_a == after_b
 
-  spec tail_a = default_spelling(a) + after_a
-  spec tail_b = default_spelling(b) + after_b
+  spec tail_a = default_spelling(a) + key_spelling(a) + after_a
+  spec tail_b = default_spelling(b) + key_spelling(b) + after_b
   one_word(a.name, link_spelling(a) + tail_a, b.name, link_spelling(b) + tail_b)
   if a.record is some(x) and b.record is some(y) { one_number(Int(x), tail_a, Int(y), tail_b) }
 }
