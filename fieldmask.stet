@@ -95,7 +95,8 @@ fn Schema.add_preset(edit self, preset: Preset) fails SchemaError {
   @presets.definitions = proof_only(meaning.with_preset(@presets.definitions, preset, @layout))
 }
 
-// Reads a client's selection. Blank text selects the defaults.
+// Reads a client's selection. Blank text selects the defaults. Each record that's wanted gets its
+// key too, unless the text excludes that.
 pub fn Schema.parse(self, text: Str) -> Mask fails SelectionError {
   spec written = @term_in(text)
 
@@ -250,7 +251,7 @@ pub fn Mask.trim(self, response: Str, path: Str = "") -> Text fails SelectionErr
 
 pub fn Mask.is_empty(self) -> Bool { @tree is :nothing }
 
-// Two masks can be combined only if their schemas have the same types, root and depth limit.
+// Two masks can be combined only if their schemas have the same types, keys, root and depth limit.
 pub data DifferentSchemas {}
 
 DifferentSchemas is Shown {

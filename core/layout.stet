@@ -12,6 +12,7 @@ pub type Layout {
   signature: Text,
   // For each record, whether its defaults are all that it has, however far down.
   is_whole: List<Bool>,
+  pub readonly has_keys: Bool,
   pub readonly root: Scope,
 }
   // The root exists, and the depth limit leaves room for something in it.
@@ -80,7 +81,15 @@ pub fn Layout.new(types: [RecordType], root: Str, max_depth: Int) -> Layout fail
 
   signature = signature_of(records)
   is_whole = find_whole(records)
-  Layout { records, ids, signature, is_whole, root: Scope { record: root_id, levels: max_depth } }
+  has_keys = records.any(record => record.fields.any(field => field.is_key))
+  Layout {
+    records,
+    ids,
+    signature,
+    is_whole,
+    has_keys,
+    root: Scope { record: root_id, levels: max_depth },
+  }
 }
 
 fn ids_of(types: [RecordType]) -> Map<Text, RecordId> fails SchemaError {

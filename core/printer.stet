@@ -32,9 +32,16 @@ fn write_fields(edit out: Text, tree: Tree, layout: Layout, scope: Scope) {
     proof field_has_slot(layout, scope, at, fields.size)
     child = tree.child(slot)
     slot += 1
-    if child is :nothing { continue }
+    if child is :nothing and not field.is_key { continue }
 
     if out.size > start { out.push(',') }
+
+    // A missing key has to be excluded, or it would come back when the text is read.
+    if child is :nothing {
+      out.add("-{field.name}")
+      continue
+    }
+
     out.add(field.name)
     if scope.inside(field) is some(inside) {
       out.push('(')

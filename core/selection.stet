@@ -2,6 +2,7 @@
 part selection_rules, selection_proofs, naming_proofs
 
 import ./declaration { Levels }
+import ./keys { with_keys }
 import ./layout { Field, Layout, Scope }
 import ./meaning
 import ./notation { Term }
@@ -61,7 +62,7 @@ pub fn Selection.cut(self, levels: Levels, edit budget: Budget) -> Selection fai
   }
 }
 
-// Returns the fields that this selects from the layout's root.
+// Returns the fields that this selects from the layout's root, and the keys that come with them.
 pub fn Selection.resolve(self, layout: Layout, edit budget: Budget) -> Tree fails SelectionError {
   claim if succeeds { fits(result, shape_of(layout, layout.root)) }
   claim if succeeds {
@@ -94,7 +95,7 @@ pub fn Selection.resolve(self, layout: Layout, edit budget: Budget) -> Tree fail
     paths.path_follows_route(fields, path.steps, layout, layout.root)
   }
 
-  fields
+  with_keys(fields, excluded, layout)
 }
 
 pub fn Picks.is_empty(self) -> Bool { @extent is :unnamed and @fields.is_empty() }
