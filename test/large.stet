@@ -6,6 +6,15 @@ fn check(is_right: Bool, what: Str) {
   if not is_right { panic("wrong answer for {what}") }
 }
 
+// Returns 10,000 different paths of 99 names each.
+fn deepest_records() -> List<Text> {
+  List.filled_by(10_000, n => {
+    turns =
+      List.filled_by(99, bit => if bit < 14 and ((n >> bit) & 1) == 1 { "right" } else { "left" })
+    turns.join(".")
+  })
+}
+
 // Each node has two children, so `**` stands for about 2^100 paths.
 fn deepest() {
   fields = [plain("id"), nested("left", "Node"), nested("right", "Node")]
@@ -16,13 +25,7 @@ fn deepest() {
   check(schema.parse(most.text()) == most, "the deepest standard form")
   check(most.union(schema.parse(leftmost)).text() == "**", "the deepest union")
 
-  // These are 10,000 different paths of 100 names each.
-  paths = List.filled_by(10_000, n => {
-    turns =
-      List.filled_by(99, bit => if bit < 14 and ((n >> bit) & 1) == 1 { "right" } else { "left" })
-    "{turns.join(".")}.id"
-  })
-
+  paths = deepest_records().map(record => Text("{record}.id"))
   many = schema.parse(paths.join(","))
   check(paths.all(path => many.wants(path)), "5 MB of deep paths")
   check(schema.parse(many.text()) == many, "their standard form")
@@ -33,6 +36,26 @@ fn deepest() {
   }
 
   check(false, "a million open groups")
+}
+
+// Some 870,000 records each get a key, though no work is allowed.
+fn deepest_keys() {
+  fields = [plain("id"), plain("x"), nested("left", "Node"), nested("right", "Node")]
+  schema = Schema.new([RecordType { name: "Node", fields, key: "id" }], "Node", 100, max_work: 0)
+
+  start = Clock.monotonic()
+  check(schema.parse("**").text() == "**", "everything, with keys")
+  check(schema.parse("left.right(**)").text() == "id,left(id,right(**))", "keys above a **")
+  check(schema.parse("left.right.x").text() == "id,left(id,right(id,x))", "keys on a path")
+  check(Clock.monotonic() - start < 1s, "the time that those took")
+
+  records = deepest_records()
+  many = schema.parse(records.map(record => Text("{record}.x")).join(","))
+  check(records.all(record => many.wants("{record}.id")), "the keys of 5 MB of deep paths")
+
+  keyless = many.without(schema.parse(records.map(record => Text("{record}.id")).join(",")))
+  check(keyless.wants("left") and not keyless.wants("left.id"), "those paths without their keys")
+  check(schema.parse(keyless.text()) == keyless, "a standard form that excludes each key")
 }
 
 // Each preset goes 99 records down and then uses the one before it, so their text is far too deep.
@@ -83,6 +106,7 @@ fn widest_presets() {
 
 fn main() {
   deepest()
+  deepest_keys()
   deepest_presets()
   widest()
   widest_presets()

@@ -59,7 +59,7 @@ fn Written.of(items: [Item], service: Service) -> Written {
   written
 }
 
-// Returns the dotted paths of the plain fields that a selection names.
+// Returns the dotted paths of the plain fields that a selection names, and of their records' keys.
 fn paths_of(items: [Item], service: Service) -> Set<Text> {
   world = service.world
   written = Written.of(items, service)
@@ -68,7 +68,22 @@ fn paths_of(items: [Item], service: Service) -> Set<Text> {
     if not written.chosen_in.has(path) { wanted.extend(world.leaves(record, path, true)) }
   }
 
+  for path in wanted.difference(written.unwanted) { wanted.extend(world.keys_around(path)) }
   Set.of(wanted.difference(written.unwanted).map(path => path.join(".")))
+}
+
+// Returns a selection of just these paths, which has to exclude the keys that aren't among them.
+fn spell_out(paths: Set<Text>, world: World) -> Text {
+  if paths.is_empty() { return "**,-**" }
+
+  var items = paths.keys()
+  for path in paths {
+    for key in world.keys_around(path.split('.').map(name => Text(name))) {
+      if not paths.has(key.join(".")) { items.push_unique("-{key.join(".")}") }
+    }
+  }
+
+  items.join(",")
 }
 
 // Returns the offset of the first name in the text whose record has nothing but exclusions, and no
@@ -156,7 +171,7 @@ test "a mask has the model's fields, and prints as any other with those fields d
     expect_fields(mask, model.paths, world)
     expect schema.parse(mask.text()) == mask
 
-    spelled_out = if model.paths.is_empty() { "**,-**" } else { model.paths.keys().join(",") }
+    spelled_out = spell_out(model.paths, world)
     expect schema.parse(spelled_out) == mask
     expect schema.parse(spelled_out).text() == mask.text()
   }
@@ -177,6 +192,28 @@ test "masks combine and compare as the model's sets do" (seed: u32) {
     expect mask.is_subset_of(other) == b.paths.has_all(a.paths)
     expect (mask == other) == (a.paths == b.paths)
     expect (mask.text() == other.text()) == (a.paths == b.paths)
+    for combined in [mask.intersect(other), mask.union(other), mask.without(other)] {
+      expect service.schema().parse(combined.text()) == combined
+    }
+  }
+}
+
+test "declaring keys adds nothing to a mask but the keys of records that it had" (seed: u32) {
+  var rng = random.new(seed)
+  for service in draw_services(edit rng) {
+    world = service.world
+    text = draw_sample(edit rng, service).text
+    keyed = service.schema().parse(text)
+    keyless = world.without_keys().schema(service.declared()).parse(text)
+    expect keyed.is_empty() == keyless.is_empty()
+    for leaf in world.leaves(world.root, [], only_defaults: false) {
+      for size in 1..=leaf.size {
+        path = leaf[..size].join(".")
+        if keyed.wants(path) != keyless.wants(path) {
+          expect keyed.wants(path) and world.keys_around(leaf).has(leaf[..size])
+        }
+      }
+    }
   }
 }
 

@@ -32,6 +32,17 @@ pub fn World.leaves_of(self, field: Field, path: [Text], only_defaults: Bool) ->
   @leaves(record, path + [field.name], only_defaults)
 }
 
+// Returns the path of the key of each record that a plain field is in, from the root down.
+pub fn World.keys_around(self, leaf: [Text]) -> List<List<Text>> {
+  var keys = List<List<Text>>(), record = copy @root
+  for at, name in leaf {
+    if @record(record).key is some(key) { keys.push(leaf[..at] + [key]) }
+    record = @field(record, name).record else break
+  }
+
+  keys
+}
+
 pub fn is_default(record: RecordType, field: Field) -> Bool {
   if record.defaults is some(names) { names.has(field.name) } else { field.record is none }
 }
@@ -90,11 +101,34 @@ fn draw_any_world(edit rng: Rng) -> World {
   World { types, root: pick(edit rng, type_names), max_depth: 1 + rng.below(4) }
 }
 
-// Returns the world of boxes and a drawn one. Both make a valid schema.
+// Gives most of the types that have a plain field a key.
+fn World.with_keys(self, edit rng: Rng) -> World {
+  types = @types.map(record => {
+    choices = record.fields.filter(field => field.record is none)
+    key = if choices.is_empty() or rng.chance(0.2) {
+      none
+    } else {
+      some(pick(edit rng, choices).name)
+    }
+
+    RecordType { ..record, key }
+  })
+
+  World { ..self, types }
+}
+
+pub fn World.without_keys(self) -> World {
+  World { ..self, types: @types.map(record => RecordType { ..record, key: none }) }
+}
+
+// Returns the world of boxes, a drawn one, and one of those with keys. Each makes a valid schema.
 pub fn draw_worlds(edit rng: Rng) -> List<World> {
   loop {
     world = draw_any_world(edit rng)
-    if world.is_valid() { return [boxes(1 + rng.below(4)), world] }
+    if not world.is_valid() { continue }
+
+    keyless: List<World> = [boxes(1 + rng.below(4)), world]
+    return keyless + [pick(edit rng, keyless).with_keys(edit rng)]
   }
 }
 
