@@ -114,12 +114,13 @@ pub fn Schema.parse(self, text: Str) -> Mask fails SelectionError {
     }
   }
 
-  // The mask has each field that the text selects within the depth limit, and no other.
+  // The mask has each field that the text selects within the depth limit, each key of a record
+  // around those that isn't excluded, and no other field.
   claim if succeeds and written is some(term) {
     every path: FieldPath {
       if result.is_plain(path) {
         result.has(path)
-          == (path.steps.size <= @layout.root.levels and meaning.selects(term, path.steps))
+          == (path.steps.size <= @layout.root.levels and meaning.gives(term, path.steps, @layout))
       }
     }
   }
@@ -147,18 +148,7 @@ pub fn Schema.parse(self, text: Str) -> Mask fails SelectionError {
     fail SelectionError.new(:too_deep(@layout.root.levels), text, offset)
   }
 
-  prove every path: FieldPath {
-    if written is some(term)
-        and paths.is_plain_path(path.steps, @layout, @layout.root)
-        and path.steps.size <= @layout.root.levels {
-      selection.selects(path.steps) == meaning.selects(term, path.steps)
-    }
-  } by {
-    if written is some(term) {
-      selections.same_fields_as_term(selection, term, path, @layout, @layout.root)
-    }
-  }
-
+  proof if written is some(term) { selections.same_mask_as_term(selection, term, @layout) }
   Mask { layout: @layout, tree: selection.resolve(@layout, edit budget) }
 }
 

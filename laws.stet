@@ -21,19 +21,7 @@ internal proof fn records_are_wanted_for_their_fields(mask: Mask, path: FieldPat
     mask.is_plain(inner) and path.steps.is_prefix_of(inner.steps) and mask.has(inner)
   }
 
-  if mask.has(path) {
-    spec inner = FieldPath {
-      steps: paths.plain_field_under(mask.tree, path.steps, mask.layout, mask.layout.root),
-    }
-
-    prove mask.is_plain(inner) and path.steps.is_prefix_of(inner.steps) and mask.has(inner)
-  }
-
-  prove every inner: FieldPath {
-    if path.steps.is_prefix_of(inner.steps) and mask.has(inner) { mask.has(path) }
-  } by {
-    paths.contains_records_above(mask.tree, path.steps, inner.steps, mask.layout, mask.layout.root)
-  }
+  paths.records_go_by_fields(mask.tree, path.steps, mask.layout)
 }
 
 // A mask is empty exactly when it has no plain field.

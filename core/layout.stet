@@ -28,6 +28,9 @@ pub type Layout {
   claim has_true_depths(@records, only_defaults: true)
   claim @signature == spelling(@records)
   claim marks_whole_defaults(@is_whole, @records)
+  claim @has_keys == any record in @records {
+    any field in record.fields { field.is_key }
+  }
 
 // Layouts are compared each time that two masks are. Comparing one text is far quicker than
 // walking every field of a large schema.
@@ -133,6 +136,7 @@ fn link(
     invariant every i, linked in record.fields {
       is_field_declared_as(linked, declared.fields[i], types)
         and linked.is_default == (declared.defaults is none and linked.record is none)
+        and is_key_declared_as(linked, declared)
     }
 
     member = Member { record: declared.name, name: field.name }
@@ -158,6 +162,7 @@ fn link(
     invariant every i, linked in record.fields {
       is_field_declared_as(linked, declared.fields[i], types)
         and linked.is_default == defaults[..done].has(linked.name)
+        and is_key_declared_as(linked, declared)
     }
 
     at = record.positions.get(name)

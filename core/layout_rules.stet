@@ -27,7 +27,7 @@ pub spec fn Layout.are_slots(self, slots: [Size?], scope: Scope) -> Bool {
   }
 }
 
-// Whether the layout has the types, fields and defaults that were declared, and no others.
+// Whether the layout has the types, fields, defaults and keys that were declared, and no others.
 pub spec fn Layout.is_declared_by(self, types: [RecordType], root: Str, max_depth: Int) -> Bool {
   @records.size == types.size
     and @records[Int(@root.record)].name == root
@@ -45,8 +45,10 @@ pub spec fn Layout.is_same_as(self, other: Layout) -> Bool {
 spec fn is_declared_as(record: Record, declared: RecordType, types: [RecordType]) -> Bool {
   record.name == declared.name
     and record.fields.size == declared.fields.size
+    and (declared.key is not some(key) or any field in declared.fields { field.name == key })
     and every at, field in record.fields {
       is_field_declared_as(field, declared.fields[at], types)
+        and is_key_declared_as(field, declared)
         and field.is_default
           == if declared.defaults is some(names) {
             names.has(field.name)
@@ -54,6 +56,10 @@ spec fn is_declared_as(record: Record, declared: RecordType, types: [RecordType]
             field.record is none
           }
     }
+}
+
+spec fn is_key_declared_as(field: Field, declared: RecordType) -> Bool {
+  field.is_key == (declared.key == some(field.name)) and (not field.is_key or field.record is none)
 }
 
 spec fn is_field_declared_as(
@@ -213,6 +219,7 @@ spec fn has_depths_from(
       field.name == linked.fields[at].name
         and field.record == linked.fields[at].record
         and field.is_default == linked.fields[at].is_default
+        and field.is_key == linked.fields[at].is_key
         and field.depth == depth_by(field, depths)
         and field.default_depth == depth_by(field, default_depths)
     }

@@ -3,7 +3,7 @@
 import ./declaration { Preset }
 import ./layout { Layout }
 import ./notation { Term, term_in }
-import ./paths { Step, are_defaults }
+import ./paths { FieldPath, Step, are_defaults, ends_in_key, is_plain_path, record_of }
 
 // A preset of one record type, with the presets that it uses written out.
 pub spec data Definition { record: Int, name: List<u8>, term: Term }
@@ -64,7 +64,25 @@ pub spec fn is_known(term: Term, record: Int, layout: Layout) -> Bool {
   }
 }
 
-// Whether a selection has the plain field at this path, if the depth limit allows the path.
+// Whether a selection's mask has the plain field at this path, if the depth limit allows the path.
+pub spec fn gives(term: Term, path: [Step], layout: Layout) -> Bool {
+  selects(term, path)
+    or (ends_in_key(path)
+      and selects_in(term, record_of(path), layout)
+      and not excludes(term, path))
+}
+
+// Whether a selection has any plain field inside a record, however far down, before keys are added.
+pub spec fn selects_in(term: Term, record: [Step], layout: Layout) -> Bool {
+  any inner: FieldPath {
+    is_plain_path(inner.steps, layout, layout.root)
+      and record.is_prefix_of(inner.steps)
+      and inner.steps.size <= layout.root.levels
+      and selects(term, inner.steps)
+  }
+}
+
+// The same as `gives`, before keys are added.
 pub spec fn selects(term: Term, path: [Step]) -> Bool {
   (asks_for(term, path) or falls_back_on(term, path)) and not excludes(term, path)
 }

@@ -75,6 +75,13 @@ spec fn field_in_slot(layout: Layout, scope: Scope, slot: Int, end: Int) -> Int 
   }
 }
 
+pub proof fn whole_tree(tree: Tree, path: [Step], layout: Layout, scope: Scope) {
+  require tree is not :mixed(_)
+  claim contains(tree, path, layout, scope) == (tree is :everything and has_room(path, scope))
+
+  if path.first() is some(step) { whole_tree(tree, path[1..], layout, below(scope, step)) }
+}
+
 pub proof fn path_follows_route(tree: Tree, path: [Step], layout: Layout, scope: Scope) {
   require fits(tree, shape_of(layout, scope)), is_path(path, layout, scope)
 
@@ -267,6 +274,34 @@ pub proof fn contains_records_above(
       layout,
       below(scope, step),
     )
+  }
+}
+
+// A tree contains a record exactly when it contains some plain field inside.
+pub proof fn records_go_by_fields(tree: Tree, path: [Step], layout: Layout) {
+  spec root = layout.root
+
+  require fits(tree, shape_of(layout, root)), is_path(path, layout, root)
+
+  claim contains(tree, path, layout, root) == any inner: FieldPath {
+    is_plain_path(inner.steps, layout, root)
+      and path.is_prefix_of(inner.steps)
+      and contains(tree, inner.steps, layout, root)
+  }
+
+  if contains(tree, path, layout, root) {
+    spec inner = FieldPath { steps: plain_field_under(tree, path, layout, root) }
+    prove is_plain_path(inner.steps, layout, root)
+      and path.is_prefix_of(inner.steps)
+      and contains(tree, inner.steps, layout, root)
+  }
+
+  prove every inner: FieldPath {
+    if path.is_prefix_of(inner.steps) and contains(tree, inner.steps, layout, root) {
+      contains(tree, path, layout, root)
+    }
+  } by {
+    contains_records_above(tree, path, inner.steps, layout, root)
   }
 }
 

@@ -31,6 +31,11 @@ pub spec fn are_defaults(path: [Step]) -> Bool {
   every step in path { step.field.is_default }
 }
 
+pub spec fn ends_in_key(path: [Step]) -> Bool { path.size > 0 and path[path.size - 1].field.is_key }
+
+// The path of the record that declares a path's last field.
+pub spec fn record_of(path: [Step]) -> [Step] { path[..max(path.size - 1, 0)] }
+
 // Whether a tree has the plain field at this path, or some part of the record there.
 pub spec fn contains(tree: Tree, path: [Step], layout: Layout, scope: Scope) -> Bool {
   step = path.first() else return tree is not :nothing

@@ -7,8 +7,8 @@ import ./layout { Field, Layout, Scope }
 import ./meaning
 import ./notation { Term }
 import ./paths {
-  FieldPath, Step, are_defaults, below, contains, fit_fields, fitting_trees_are_alike, has_room,
-  has_room_for_defaults, is_plain_path, shape_of,
+  FieldPath, Step, are_defaults, below, contains, ends_in_key, fit_fields, fitting_trees_are_alike,
+  has_room, has_room_for_defaults, is_plain_path, record_of, shape_of, whole_tree,
 }
 import ./problem { SelectionError }
 import ./tree { Tree, child_of, combine, fits }
@@ -69,7 +69,7 @@ pub fn Selection.resolve(self, layout: Layout, edit budget: Budget) -> Tree fail
     every path: FieldPath {
       if is_plain_path(path.steps, layout, layout.root) {
         contains(result, path.steps, layout, layout.root)
-          == (path.steps.size <= layout.root.levels and @selects(path.steps))
+          == (path.steps.size <= layout.root.levels and @gives(path.steps, layout))
       }
     }
   }
@@ -95,7 +95,10 @@ pub fn Selection.resolve(self, layout: Layout, edit budget: Budget) -> Tree fail
     paths.path_follows_route(fields, path.steps, layout, layout.root)
   }
 
-  with_keys(fields, excluded, layout)
+  spec selected = fields
+  keyed = with_keys(fields, excluded, layout)
+  proof keys_are_given(keyed, selected, excluded, self, layout)
+  keyed
 }
 
 pub fn Picks.is_empty(self) -> Bool { @extent is :unnamed and @fields.is_empty() }

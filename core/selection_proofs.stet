@@ -282,7 +282,7 @@ proof fn start_of_path(path: [Step], size: Int, layout: Layout, scope: Scope) {
 }
 
 // A selection that means a term has just the fields that the term selects.
-pub proof fn same_fields_as_term(
+proof fn same_fields_as_term(
   selection: Selection,
   term: Term,
   path: FieldPath,
@@ -323,4 +323,26 @@ pub proof fn same_fields_as_term(
   }
 
   prove included.falls_back_on(steps) == meaning.falls_back_on(term, steps)
+}
+
+// It gets the same keys too.
+pub proof fn same_mask_as_term(selection: Selection, term: Term, layout: Layout) {
+  spec root = layout.root
+
+  require selection.means(term, layout, root)
+
+  claim every path: FieldPath {
+    if is_plain_path(path.steps, layout, root) and path.steps.size <= root.levels {
+      selection.gives(path.steps, layout) == meaning.gives(term, path.steps, layout)
+    }
+  }
+
+  prove every path: FieldPath {
+    if is_plain_path(path.steps, layout, root) and path.steps.size <= root.levels {
+      selection.selects(path.steps) == meaning.selects(term, path.steps)
+        and selection.excluded.covers(path.steps) == meaning.excludes(term, path.steps)
+    }
+  } by {
+    same_fields_as_term(selection, term, path, layout, root)
+  }
 }

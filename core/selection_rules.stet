@@ -1,7 +1,22 @@
 // Says which fields a Selection stands for, one path at a time. None of this is compiled.
 part of selection
 
-// Whether a selection has the plain field at this path, if the depth limit allows the path.
+// Whether a selection's mask has the plain field at this path, if the depth limit allows the path.
+pub spec fn Selection.gives(self, path: [Step], layout: Layout) -> Bool {
+  @selects(path)
+    or (ends_in_key(path) and @selects_in(record_of(path), layout) and not @excluded.covers(path))
+}
+
+spec fn Selection.selects_in(self, record: [Step], layout: Layout) -> Bool {
+  any inner: FieldPath {
+    is_plain_path(inner.steps, layout, layout.root)
+      and record.is_prefix_of(inner.steps)
+      and inner.steps.size <= layout.root.levels
+      and @selects(inner.steps)
+  }
+}
+
+// The same as `gives`, before keys are added.
 pub spec fn Selection.selects(self, path: [Step]) -> Bool {
   (@included.asks_for(path) or @included.falls_back_on(path)) and not @excluded.covers(path)
 }
@@ -87,13 +102,6 @@ spec fn children_stand_for(
         )
     }
   }
-}
-
-proof fn whole_tree(tree: Tree, path: [Step], layout: Layout, scope: Scope) {
-  require tree is not :mixed(_)
-  claim contains(tree, path, layout, scope) == (tree is :everything and has_room(path, scope))
-
-  if path.first() is some(step) { whole_tree(tree, path[1..], layout, below(scope, step)) }
 }
 
 proof fn whole_trees(layout: Layout, scope: Scope) {
@@ -207,5 +215,39 @@ proof fn record_of_children(
     if every slot, child in children { child == child_of(tree, slot) } {
       stands_for(tree, picks, side, layout, scope)
     }
+  }
+}
+
+proof fn keys_are_given(
+  keyed: Tree,
+  selected: Tree,
+  excluded: Tree,
+  selection: Selection,
+  layout: Layout,
+) {
+  spec root = layout.root
+
+  require fits(keyed, shape_of(layout, root)), fits(selected, shape_of(layout, root))
+  require keys.adds_keys(keyed, selected, excluded, layout, root)
+  require stands_for(excluded, selection.excluded, :exclusion, layout, root)
+  require every path: FieldPath {
+    if is_plain_path(path.steps, layout, root) {
+      contains(selected, path.steps, layout, root)
+        == (path.steps.size <= root.levels and selection.selects(path.steps))
+    }
+  }
+
+  claim every path: FieldPath {
+    if is_plain_path(path.steps, layout, root) {
+      contains(keyed, path.steps, layout, root)
+        == (path.steps.size <= root.levels and selection.gives(path.steps, layout))
+    }
+  } by {
+    spec record = record_of(path.steps)
+    paths.room_goes_by_length(path.steps, layout, root)
+    paths.path_follows_route(keyed, path.steps, layout, root)
+    start_of_path(path.steps, path.steps.size - 1, layout, root)
+    paths.records_go_by_fields(selected, record, layout)
+    prove contains(selected, record, layout, root) == selection.selects_in(record, layout)
   }
 }
