@@ -11,6 +11,7 @@ part laws
 
 import ./core/declaration
 import ./core/expansion
+import ./core/keys
 import ./core/layout { Layout }
 import ./core/meaning
 import ./core/notation

@@ -53,3 +53,59 @@ pub proof fn intersections_want_nothing_more(asked: Mask, allowed: Mask, path: S
     }
   }
 }
+
+// A client that gets a field has the key of each record around it, unless it excluded that key.
+pub proof fn keys_need_no_asking(schema: Schema, text: Str) {
+  claim if schema.parse(text) returns mask and schema.term_in(text) is some(term) {
+    every field: FieldPath, key: FieldPath {
+      if mask.is_plain(field)
+          and mask.has(field)
+          and mask.is_plain(key)
+          and paths.ends_in_key(key.steps)
+          and paths.record_of(key.steps).is_prefix_of(paths.record_of(field.steps)) {
+        mask.has(key) or meaning.excludes(term, key.steps)
+      }
+    }
+  }
+}
+
+// A record is wanted exactly when the text selects some field inside it, whatever the keys are.
+pub proof fn keys_bring_in_no_records(schema: Schema, text: Str) {
+  claim if schema.parse(text) returns mask and schema.term_in(text) is some(term) {
+    every record: FieldPath {
+      if paths.is_path(record.steps, mask.layout, mask.layout.root) and not mask.is_plain(record) {
+        mask.has(record) == meaning.selects_in(term, record.steps, mask.layout)
+      }
+    }
+  }
+
+  if schema.parse(text) returns mask and schema.term_in(text) is some(term) {
+    prove every record: FieldPath {
+      if paths.is_path(record.steps, mask.layout, mask.layout.root) and not mask.is_plain(record) {
+        mask.has(record) == meaning.selects_in(term, record.steps, mask.layout)
+      }
+    } by {
+      records_are_wanted_for_their_fields(mask, record)
+      prove every inner: FieldPath {
+        if mask.is_plain(inner) and record.steps.is_prefix_of(inner.steps) {
+          record.steps.is_prefix_of(paths.record_of(inner.steps))
+        }
+      }
+    }
+  }
+}
+
+// If no type declares a key, a mask has just the fields that its text selects.
+pub proof fn no_keys_add_nothing(schema: Schema, text: Str) {
+  require not schema.layout.has_keys
+  claim if schema.parse(text) returns mask and schema.term_in(text) is some(term) {
+    every path: FieldPath {
+      if mask.is_plain(path) {
+        mask.has(path)
+          == (path.steps.size <= mask.layout.root.levels and meaning.selects(term, path.steps))
+      }
+    }
+  }
+
+  keys.no_path_ends_in_key(schema.layout)
+}
