@@ -68,6 +68,37 @@ error, while wildcards, defaults and presets just stop there. It's also an error
 by name if none of its defaults fit, and the name is bare or the record has nothing but exclusions
 once its groups and presets are merged.
 
+## Keys
+A record type may name one of its plain fields as its `key`. A client that wants anything inside a
+record then gets its key too, so it can cache the record or link to it.
+
+```stet
+types = [
+  RecordType {
+    name: "Post",
+    fields: [plain("id"), plain("title"), nested("author", "User")],
+    key: "id",
+  },
+  RecordType { name: "User", fields: [plain("name"), plain("email"), plain("login")], key: "login" },
+]
+```
+
+| A client asks for | It gets | Why |
+|-|-|-|
+| `author.name` | `id,author(name,login)` | The root and each record on the way down get their keys. |
+| `title,author(name,-name)` | `id,title` | A key doesn't bring in a record that has no wanted fields. |
+| `author(name,-login)` | `id,author(name,-login)` | An exclusion wins, even over a key. |
+
+Keys come with names, defaults, wildcards and presets alike. Being a key doesn't make a field a
+default, and keys count nothing toward `max_expansion` or `max_work`. `Schema.new` fails with
+`unknown_key` if the type has no such field, and with `key_holds_records` if it isn't a plain one.
+
+Only `parse` adds keys. Once in a mask, they're ordinary fields, so the intersection of `author.name`
+and `author.email` is `id,author(login)`, and `without` takes out the keys that both masks have.
+
+**A mask of what a client may see gets keys too.** To keep one from a client, exclude it there, at
+each path where its record is allowed.
+
 ## The calls
 | Call | What it does |
 |-|-|
@@ -106,7 +137,8 @@ escaped,** so quotes, backslashes, `<` and all else print as they are. The error
 the whole name, unescaped.
 
 The standard form has the fields in their declared order, in groups, with no spaces. A wholly wanted
-record that has records inside it prints as `**`, and the empty mask prints as `-*`. It reads back as
+record that has records inside it prints as `**`, and the empty mask prints as `-*`. A wanted record
+that lacks its key has that excluded in its declared place, as in `-id,title`. The text reads back as
 the same mask under the same schema, so it makes a good cache key.
 
 ## Listing and trimming
@@ -145,24 +177,30 @@ whole, and trimming takes several times its size in memory.
 ## What's proved, and what's tested
 These are proved for every schema, text and mask:
 - **An exclusion wins wherever it's written,** in any order, in a group, in a preset, or in a preset
-  that another one uses.
+  that another one uses. It wins over a key too.
 - **A parsed mask has just the plain fields that its text selects** within the depth limit, by the
-  table above. Text that breaks the grammar is never accepted. The grammar and its meaning are
-  written out for the prover in core/notation.stet and core/meaning.stet.
+  notation's table, and the keys that come with them. A schema with no keys adds nothing. Text that
+  breaks the grammar is never accepted. The grammar and its meaning are written out for the prover
+  in core/notation.stet and core/meaning.stet.
+- **A parsed mask that has a field has the key of each record around it,** unless the text excludes
+  that key.
+- **A key never brings a record into a parsed mask.** A record is wanted exactly when the text
+  selects some plain field inside it.
 - **An unknown field or preset is never accepted,** even in an exclusion, and nor is a group or a
   dot under a plain field.
 - **A record that the client asks for by name, with nothing inside but exclusions, is never lost to
   the depth limit.** The text is accepted only if there's room for one of that record's defaults.
-- **A schema has the types, defaults and presets that you declared.**
+- **A schema has the types, defaults, keys and presets that you declared,** and each key is a plain
+  field of its type.
 - **`wants` answers by those fields.** It fails only for text that isn't a path of the schema. It
   wants a record exactly when it wants some plain field inside, and never wants a path that's longer
   than the depth limit.
 - **`intersect`, `union` and `without` are exact.** They give the plain fields that are in both, in
   either, or in just the first. An intersection wants no field or record that either mask doesn't.
-- **`is_subset_of`, `==` and `is_empty` go by the plain fields alone,** so selections that name the
-  same fields give equal masks.
-- **Combining masks fails exactly when their schemas differ** in their types, fields, defaults, root
-  or depth limit, or in the order of their types or fields.
+- **`is_subset_of`, `==` and `is_empty` go by the plain fields alone,** so selections that come to the
+  same fields, keys included, give equal masks.
+- **Combining masks fails exactly when their schemas differ** in their types, fields, defaults, keys,
+  root or depth limit, or in the order of their types or fields.
 - **A field is listed exactly when the mask wants it,** in declared order and with its type. Listing
   fails only for text that isn't empty or the path of a record.
 - **A trimmed response has each wanted member of the original, and no other,** in the same order and
@@ -187,16 +225,16 @@ The proofs stop here:
 - The claims and the parser share the lists of which characters are whitespace and which end a name,
   so those are only tested.
 - Nothing is proved about time or memory. That `max_expansion` and `max_work` are enforced is only
-  tested.
+  tested. So is that declaring keys changes neither count, nor any selection's error.
 - `==` on masks is Stet's own comparison, which the proof against panics doesn't cover. It's tested
   at the highest depth limit, as is the stack that the other calls need.
 - Some indexes are still checked at run time, though it's proved that the checks pass. Stet doesn't
   carry that proof over to a program that says `must not panic` itself, so use
   `must only panic explicitly` there.
 
-The tests generate record types, presets and selections, and compare the masks with a model that
-keeps plain sets of paths. They plant each kind of mistake at each point of those selections, and
-expect its exact position. They check `max_expansion` and `max_work` against slow counts, and try
+The tests generate record types, keys, presets and selections, and compare the masks with a model
+that keeps plain sets of paths. They plant each kind of mistake at each point of those selections,
+and expect its exact position. They check `max_expansion` and `max_work` against slow counts, and try
 recursive defaults at depth limits up to 100. test/large.stet runs selections of 5 MB and a depth of
 100.
 
