@@ -88,14 +88,8 @@ proof fn record_adds_keys(
     spec step = path.steps[0]
     spec rest = FieldPath { steps: path.steps[1..] }
     spec slot = layout.slots_before(scope, step.at)
-    spec inside = below(scope, step)
     prove child_adds_keys(child_of(tree, slot), step.at, wanted, excluded, layout, scope)
-    if step.field.record is not none {
-      prove is_plain_path(rest.steps, layout, inside) and has_room(rest.steps, inside)
-      prove record_of(path.steps)[1..] == record_of(rest.steps)
-      prove contains(child_of(tree, slot), rest.steps, layout, inside)
-        == is_due(rest.steps, child_of(wanted, slot), child_of(excluded, slot), layout, inside)
-    }
+    if step.field.record is not none { prove record_of(path.steps)[1..] == record_of(rest.steps) }
   }
 }
 
@@ -108,7 +102,6 @@ proof fn whole_trees_need_no_keys(wanted: Tree, excluded: Tree, layout: Layout, 
       contains(wanted, path.steps, layout, scope)
     }
   } by {
-    paths.whole_tree(wanted, path.steps, layout, scope)
     paths.whole_tree(wanted, record_of(path.steps), layout, scope)
   }
 }

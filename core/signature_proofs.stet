@@ -79,6 +79,8 @@ proof fn one_field(a: Field, after_a: [u8], b: Field, after_b: [u8]) {
   spec tail_a = default_spelling(a) + key_spelling(a) + after_a
   spec tail_b = default_spelling(b) + key_spelling(b) + after_b
   one_word(a.name, link_spelling(a) + tail_a, b.name, link_spelling(b) + tail_b)
+
+  // After the name comes the position of the field's type, if it holds records.
   if a.record is some(x) and b.record is some(y) { one_number(Int(x), tail_a, Int(y), tail_b) }
 }
 
@@ -164,6 +166,8 @@ proof fn same_record(a: Layout, b: Layout, id: Int) {
     // Each depth is no greater than the other layout's, so they're equal.
     no_deeper(a.records, b.records, id, at, false)
     no_deeper(b.records, a.records, id, at, false)
+
+    // The same goes for the depths that follow only defaults.
     no_deeper(a.records, b.records, id, at, true)
     no_deeper(b.records, a.records, id, at, true)
   }
