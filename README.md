@@ -79,7 +79,11 @@ types = [
     fields: [plain("id"), plain("title"), nested("author", "User")],
     key: "id",
   },
-  RecordType { name: "User", fields: [plain("name"), plain("email"), plain("login")], key: "login" },
+  RecordType {
+    name: "User",
+    fields: [plain("name"), plain("email"), plain("login")],
+    key: "login",
+  },
 ]
 ```
 
@@ -93,8 +97,9 @@ Keys come with names, defaults, wildcards and presets alike. Being a key doesn't
 default, and keys count nothing toward `max_expansion` or `max_work`. `Schema.new` fails with
 `unknown_key` if the type has no such field, and with `key_holds_records` if it isn't a plain one.
 
-Only `parse` adds keys. Once in a mask, they're ordinary fields, so the intersection of `author.name`
-and `author.email` is `id,author(login)`, and `without` takes out the keys that both masks have.
+Only `parse` adds keys. Once in a mask, they're ordinary fields, so the intersection of
+`author.name` and `author.email` is `id,author(login)`, and `without` takes out the keys that both
+masks have.
 
 **A mask of what a client may see gets keys too.** To keep one from a client, exclude it there, at
 each path where its record is allowed.
@@ -138,8 +143,8 @@ the whole name, unescaped.
 
 The standard form has the fields in their declared order, in groups, with no spaces. A wholly wanted
 record that has records inside it prints as `**`, and the empty mask prints as `-*`. A wanted record
-that lacks its key has that excluded in its declared place, as in `-id,title`. The text reads back as
-the same mask under the same schema, so it makes a good cache key.
+that lacks its key has that excluded in its declared place, as in `-id,title`. The text reads back
+as the same mask under the same schema, so it makes a good cache key.
 
 ## Listing and trimming
 Both calls start at the root, or at the record whose dotted `path` you give. An empty path is the
@@ -197,10 +202,10 @@ These are proved for every schema, text and mask:
   than the depth limit.
 - **`intersect`, `union` and `without` are exact.** They give the plain fields that are in both, in
   either, or in just the first. An intersection wants no field or record that either mask doesn't.
-- **`is_subset_of`, `==` and `is_empty` go by the plain fields alone,** so selections that come to the
-  same fields, keys included, give equal masks.
-- **Combining masks fails exactly when their schemas differ** in their types, fields, defaults, keys,
-  root or depth limit, or in the order of their types or fields.
+- **`is_subset_of`, `==` and `is_empty` go by the plain fields alone,** so selections that come to
+  the same fields, keys included, give equal masks.
+- **Combining masks fails exactly when their schemas differ** in their types, fields, defaults,
+  keys, root or depth limit, or in the order of their types or fields.
 - **A field is listed exactly when the mask wants it,** in declared order and with its type. Listing
   fails only for text that isn't empty or the path of a record.
 - **A trimmed response has each wanted member of the original, and no other,** in the same order and
@@ -234,9 +239,9 @@ The proofs stop here:
 
 The tests generate record types, keys, presets and selections, and compare the masks with a model
 that keeps plain sets of paths. They plant each kind of mistake at each point of those selections,
-and expect its exact position. They check `max_expansion` and `max_work` against slow counts, and try
-recursive defaults at depth limits up to 100. test/large.stet runs selections of 5 MB and a depth of
-100.
+and expect its exact position. They check `max_expansion` and `max_work` against slow counts, and
+try recursive defaults at depth limits up to 100. test/large.stet runs selections of 5 MB and a
+depth of 100.
 
 Generated responses are trimmed by a slow model too, from the root and from inside.
 test/responses.stet times responses of megabytes, 256 levels, and records of 20,000 fields.
