@@ -182,11 +182,11 @@ whole, and trimming takes several times its size in memory.
 ## What's proved, and what's tested
 These are proved for every schema, text and mask:
 - **An exclusion wins wherever it's written,** in any order, in a group, in a preset, or in a preset
-  that another one uses. It wins over a key too.
+  that another one uses. It wins over a key too. It covers only its own selection, so a `union` with
+  another mask can bring the field back.
 - **A parsed mask has just the plain fields that its text selects** within the depth limit, by the
   notation's table, and the keys that come with them. A schema with no keys adds nothing. Text that
-  breaks the grammar is never accepted. The grammar and its meaning are written out for the prover
-  in core/notation.stet and core/meaning.stet.
+  breaks the grammar is never accepted.
 - **A parsed mask that has a field has the key of each record around it,** unless the text excludes
   that key.
 - **A key never brings a record into a parsed mask.** A record is wanted exactly when the text
@@ -197,13 +197,13 @@ These are proved for every schema, text and mask:
   the depth limit.** The text is accepted only if there's room for one of that record's defaults.
 - **A schema has the types, defaults, keys and presets that you declared,** and each key is a plain
   field of its type.
-- **`wants` answers by those fields.** It fails only for text that isn't a path of the schema. It
-  wants a record exactly when it wants some plain field inside, and never wants a path that's longer
-  than the depth limit.
+- **`wants` is true for just the mask's plain fields, and the records that they're in.** It's never
+  true of a path that's longer than the depth limit, and fails only for text that isn't a path of
+  the schema.
 - **`intersect`, `union` and `without` are exact.** They give the plain fields that are in both, in
   either, or in just the first. An intersection wants no field or record that either mask doesn't.
-- **`is_subset_of`, `==` and `is_empty` go by the plain fields alone,** so selections that come to
-  the same fields, keys included, give equal masks.
+- **`is_subset_of`, `==` and `is_empty` go by the plain fields alone,** keys included. So two
+  selections of one schema that come to the same fields give equal masks.
 - **Combining masks fails exactly when their schemas differ** in their types, fields, defaults,
   keys, root or depth limit, or in the order of their types or fields.
 - **A field is listed exactly when the mask wants it,** in declared order and with its type. Listing
@@ -220,13 +220,14 @@ The proofs stop here:
 - They're about the selections and declarations that are accepted. That valid ones are accepted is
   only tested, and so is each error's problem and position. So is refusing a name that's past the
   depth limit, or an exclusion inside another.
+- The two rules on keys are for parsed masks, and don't hold for combined ones. `without` can leave
+  a record with no key, and an intersection can keep a record for its key alone.
 - Printing is proved not to crash. That equal masks print identically, and that the text reads back,
   are only tested.
 - Cutting and escaping the name in an error's message is only tested.
 - Trimming a trimmed response by a subset of its mask gives the same as trimming the original, but
   that's only tested. So is which error listing or trimming gives, its position or place, and that
-  it holds nothing private from the response. core/trimming.stet has what's claimed of trimming, in
-  terms of Stet's own JSON reader.
+  it holds nothing private from the response.
 - The claims and the parser share the lists of which characters are whitespace and which end a name,
   so those are only tested.
 - Nothing is proved about time or memory. That `max_expansion` and `max_work` are enforced is only
@@ -236,6 +237,9 @@ The proofs stop here:
 - Some indexes are still checked at run time, though it's proved that the checks pass. Stet doesn't
   carry that proof over to a program that says `must not panic` itself, so use
   `must only panic explicitly` there.
+
+The grammar and its meaning are written out for the prover in core/notation.stet and
+core/meaning.stet. core/trimming.stet does the same for trimming, in terms of Stet's JSON reader.
 
 The tests generate record types, keys, presets and selections, and compare the masks with a model
 that keeps plain sets of paths. They plant each kind of mistake at each point of those selections,
