@@ -153,6 +153,32 @@ pub fn Schema.parse(self, text: Str) -> Mask fails SelectionError {
   Mask { layout: @layout, tree: selection.resolve(@layout, edit budget) }
 }
 
+// Reads a service's text as fields to hide, for `without` or a check of what a client asks for. The
+// mask has what would be excluded if each top-level item had a "-" in front. So a record goes
+// whole, no key is added, and blank text hides nothing.
+pub fn Schema.parse_hidden(self, text: Str) -> Mask fails SelectionError {
+  spec written = @term_in(text)
+
+  claim if succeeds { identical(result.layout, @layout) and written is not none }
+
+  // A typing mistake is never passed over, since it would leave the real field in view.
+  claim if succeeds and written is some(term) {
+    meaning.is_known(term, Int(@layout.root.record), @layout)
+  }
+
+  // The mask has each field within the depth limit that excluding the text would, and no other.
+  claim if succeeds and written is some(term) {
+    every path: FieldPath {
+      if result.is_plain(path) {
+        result.has(path)
+          == (path.steps.size <= @layout.root.levels and meaning.excludes(:minus(term), path.steps))
+      }
+    }
+  }
+
+  @parse(text)
+}
+
 // What a text says, with this schema's presets written out. It's none if the text breaks the
 // grammar.
 spec fn Schema.term_in(self, text: Str) -> notation.Term? {

@@ -54,6 +54,19 @@ pub proof fn intersections_want_nothing_more(asked: Mask, allowed: Mask, path: S
   }
 }
 
+// Taking away fields to hide removes each field that excluding them would, and no other.
+pub proof fn hiding_removes_what_excluding_would(schema: Schema, mask: Mask, text: Str) {
+  claim if schema.parse_hidden(text) returns hidden
+      and schema.term_in(text) is some(term)
+      and mask.without(hidden) returns rest {
+    every path: FieldPath {
+      if mask.is_plain(path) {
+        rest.has(path) == (mask.has(path) and not meaning.excludes(:minus(term), path.steps))
+      }
+    }
+  }
+}
+
 // A client that gets a field has the key of each record around it, unless it excluded that key.
 pub proof fn keys_need_no_asking(schema: Schema, text: Str) {
   claim if schema.parse(text) returns mask and schema.term_in(text) is some(term) {

@@ -4,7 +4,7 @@ import fieldmask { Schema, SelectionError }
 import random
 import ./expansion { has_only_defaults }
 import ./model { draw_accepted }
-import ./syntax { Item, Place, Service, draw_services, terms_in, text_of }
+import ./syntax { Item, Place, Service, as_exclusions, draw_services, terms_in, text_of }
 import ./world { World, is_default }
 
 // The paths that a selection names, either as inclusions or as exclusions.
@@ -101,12 +101,16 @@ fn Side.exclusions(self, world: World, place: Place) -> Int {
   total
 }
 
-fn work_of(items: [Item], service: Service) -> Int {
-  (world, root) = (service.world, Place { record: service.world.root })
-  presets = terms_in(items, world, root).sum(found => {
+// What the uses of presets count for, in a text that starts at this type.
+fn uses_in(items: [Item], service: Service, record: Str) -> Int {
+  terms_in(items, service.world, Place { record }).sum(found => {
     if found.term is :preset(name) { preset_size(service, found.place, name) } else { 0 }
   })
+}
 
+fn work_of(items: [Item], service: Service) -> Int {
+  (world, root) = (service.world, Place { record: service.world.root })
+  presets = uses_in(items, service, world.root)
   sides = Sides.of(items, service, world.root)
   if sides.excluded.is_whole([]) { return presets }
   presets + sides.included.inclusions(world, root, false) + sides.excluded.exclusions(world, root)
@@ -126,6 +130,22 @@ test "a request is too large just when it counts for more than the limit" (seed:
       if work == 0 { continue }
       refusal = SelectionError { problem: :too_large, offset: 0, line: 1, column: 1 }
       expect limited(service, work - 1).parse(text) fails refusal
+    }
+  }
+}
+
+test "fields to hide count for what their exclusions do, and for no defaults" (seed: u32) {
+  var rng = random.new(seed)
+  for service in draw_services(edit rng) {
+    (world, root) = (service.world, Place { record: service.world.root })
+    for items in [List<Item>()] + List.filled_by(5, _ => service.draw_hidden(edit rng)) {
+      (text, exclusions) = (text_of(items), as_exclusions(items))
+      work = uses_in(exclusions, service, world.root)
+        + Sides.of(exclusions, service, world.root).excluded.exclusions(world, root)
+      expect limited(service, work).parse_hidden(text) == service.schema().parse_hidden(text)
+      if work == 0 { continue }
+      refusal = SelectionError { problem: :too_large, offset: 0, line: 1, column: 1 }
+      expect limited(service, work - 1).parse_hidden(text) fails refusal
     }
   }
 }

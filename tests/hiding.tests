@@ -4,7 +4,7 @@ import ./blog { small_blog }
 
 fn asked(text: Str) -> Mask { small_blog().parse(text) }
 
-fn hidden(text: Str) -> Mask { small_blog().parse(text) }
+fn hidden(text: Str) -> Mask { small_blog().parse_hidden(text) }
 
 test "a hidden record goes whole" {
   expect asked("**").without(hidden("author")).text() == "id,title"

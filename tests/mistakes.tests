@@ -149,10 +149,10 @@ fn error_for(mistake: Mistake) -> SelectionError {
   SelectionError { problem: mistake.problem, offset: mistake.offset, line: lines.size, column }
 }
 
-fn write(items: [Item], service: Service, seed: u32) -> Writer {
+fn write(items: [Item], service: Service, seed: u32, is_hidden: Bool = false) -> Writer {
   var writer = Writer { rng: random.new(seed), service }
   writer.add("")
-  writer.items(items, Place { record: service.world.root }, none)
+  writer.items(items, Place { record: service.world.root, is_excluded: is_hidden }, none)
   writer
 }
 
@@ -173,6 +173,21 @@ test "each mistake is reported where it was put" (seed: u32) {
       for mistake in mistakes_at(site, written.text, service) {
         expected = error_for(mistake)
         expect schema.parse(mistake.text) fails expected
+      }
+    }
+  }
+}
+
+test "a mistake in fields to hide is reported as it would be inside an exclusion" (seed: u32) {
+  var rng = random.new(seed)
+  for service in draw_services(edit rng) {
+    schema = service.schema()
+    written = write(service.draw_hidden(edit rng), service, seed, is_hidden: true)
+    expect schema.parse_hidden(written.text) succeeds
+    for site in written.sites {
+      for mistake in mistakes_at(site, written.text, service) {
+        expected = error_for(mistake)
+        expect schema.parse_hidden(mistake.text) fails expected
       }
     }
   }

@@ -2,7 +2,7 @@
 // follows the README's words, and calls nothing of the package's.
 import fieldmask { Mask, Preset, Schema, SelectionError }
 import random { Rng }
-import ./syntax { Item, Place, Service, Term, draw_services, terms_in, text_of }
+import ./syntax { Item, Place, Service, Term, as_exclusions, draw_services, terms_in, text_of }
 import ./world { World, boxes, pick }
 
 // A selection is flattened into these. A path is a list of names.
@@ -195,6 +195,23 @@ test "masks combine and compare as the model's sets do" (seed: u32) {
     for combined in [mask.intersect(other), mask.union(other), mask.without(other)] {
       expect service.schema().parse(combined.text()) == combined
     }
+  }
+}
+
+test "taking away fields to hide removes just what excluding them would" (seed: u32) {
+  var rng = random.new(seed)
+  for service in draw_services(edit rng) {
+    (world, schema) = (service.world, service.schema())
+    items = service.draw_hidden(edit rng)
+    exclusions = as_exclusions(items)
+    paths = Set.of(Written.of(exclusions, service).unwanted.map(path => path.join(".")))
+    hidden = schema.parse_hidden(text_of(items))
+    expect_fields(hidden, paths, world)
+    expect schema.parse(hidden.text()) == hidden
+    expect schema.parse("**").without(hidden) == schema.parse("**,{text_of(exclusions)}")
+
+    asked = draw_sample(edit rng, service)
+    expect_fields(schema.parse(asked.text).without(hidden), asked.paths.difference(paths), world)
   }
 }
 

@@ -77,6 +77,16 @@ pub fn Service.draw_selection(self, edit rng: Rng) -> List<Item> {
   @draw_items(edit rng, Place { record: @world.root })
 }
 
+// Draws fields to hide, which have no exclusion of their own.
+pub fn Service.draw_hidden(self, edit rng: Rng) -> List<Item> {
+  @draw_items(edit rng, Place { record: @world.root, is_excluded: true })
+}
+
+// Puts a "-" in front of each item.
+pub fn as_exclusions(items: [Item]) -> List<Item> {
+  items.map(item => Item { ..item, is_excluded: true })
+}
+
 fn Service.draw_items(self, edit rng: Rng, place: Place) -> List<Item> {
   List.filled_by(1 + rng.below(3), _ => {
     is_excluded = not place.is_excluded and rng.chance(0.3)
