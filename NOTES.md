@@ -33,6 +33,7 @@
 16. A key never makes a selection want a record that it wouldn't want without keys.
 17. Declaring keys doesn't change which selections are accepted, or their errors. A schema with no
     keys is untouched by the rules for them.
+18. Taking away fields to hide removes each field that excluding them would, and no other.
 
 ## Other rules
 - Groups under the same field are merged before defaults apply, so `author(-id),author(email)` is
@@ -72,6 +73,8 @@
 - Those last two leave out fields that the depth limit has no room for. The first also leaves out
   what's under a `**`, or under defaults that are all that their record has. The second leaves out
   what's in a record that's excluded whole. Both are 0 if the root has `-*` or `-**`.
+- Fields to hide count for their presets and as exclusions. The root's defaults, which a request
+  of only exclusions starts from, aren't counted for them.
 - Masks from two `Schema.new` calls can be combined if the types, their keys, their order, the root
   and the depth limit are the same. Presets, `max_expansion` and `max_work` may differ.
 - Only an empty path is the root. One of just whitespace is a bad path, as it is for `wants`.

@@ -104,11 +104,36 @@ masks have.
 **A mask of what a client may see gets keys too.** To keep one from a client, exclude it there, at
 each path where its record is allowed.
 
+## Hiding fields
+To name secrets, read your text with `parse_hidden`. Its mask has exactly the fields that would be
+excluded if each top-level item had `-` in front. So a record goes whole, down to the depth limit,
+no key comes along unless the text covers it, and blank text hides nothing. With the types above:
+
+```stet
+secrets = schema.parse_hidden("author.email")
+allowed = schema.parse("**").without(secrets)  // id,title,author(name,login)
+
+// Or refuse a request that wants a secret.
+is_forbidden = not asked.intersect(secrets).is_empty()
+```
+
+**Don't hide fields by taking away a mask from `parse`.** That's a request, so it has only a named
+record's defaults, and it has keys that you didn't name. If a User's only default is `name`, taking
+away `parse("author")` leaves the e-mail address in, and takes the post's `id` out.
+
+The text is refused as those exclusions would be, with positions in your own text, and `max_work`
+counts it as it counts them. So it can't have an exclusion, or use a preset that has one. Like an
+exclusion, it covers just the paths that it names, and not a type's field everywhere.
+
+The result is an ordinary mask, so its standard form reads back with `parse`, and not with
+`parse_hidden`.
+
 ## The calls
 | Call | What it does |
 |-|-|
 | `Schema.new(types, root, max_depth, presets, max_expansion, max_work)` | Checks your declarations, or fails with a `SchemaError`. Make one for each root type, at startup. |
 | `schema.parse(text)` | Returns a mask, or fails with a `SelectionError`, which has a `problem`, a byte `offset`, a `line` and a `column`. It prints as `column 11: User has no field 'nmae'`. |
+| `schema.parse_hidden(text)` | Does the same for a text that names fields to hide. |
 | `mask.wants(path)` | Says whether a field, or any part of a record, is wanted. It fails if the schema has no such path. |
 | `mask.wanted_fields(path)` | Lists a record's wanted fields, one level down, in declared order. Each is a `Field`, with its `name` and, if it holds records, their type in `record`. |
 | `mask.trim(response, path)` | Takes JSON text, and returns it with only the wanted fields, or fails with a `ResponseError`. |
@@ -191,8 +216,10 @@ These are proved for every schema, text and mask:
   that key.
 - **A key never brings a record into a parsed mask.** A record is wanted exactly when the text
   selects some plain field inside it.
-- **An unknown field or preset is never accepted,** even in an exclusion, and nor is a group or a
-  dot under a plain field.
+- **Fields to hide are just those that excluding their text would remove,** within the depth limit.
+  Taking them from a mask removes each of those plain fields, and no other.
+- **An unknown field or preset is never accepted,** even in an exclusion or in fields to hide, and
+  nor is a group or a dot under a plain field.
 - **A record that the client asks for by name, with nothing inside but exclusions, is never lost to
   the depth limit.** The text is accepted only if there's room for one of that record's defaults.
 - **A schema has the types, defaults, keys and presets that you declared,** and each key is a plain
@@ -217,6 +244,7 @@ These are proved for every schema, text and mask:
 - **No call panics or loops forever,** and each recursion has a bounded depth.
 
 The proofs stop here:
+- A "parsed mask" above is one from `parse`, and not from `parse_hidden`.
 - They're about the selections and declarations that are accepted. That valid ones are accepted is
   only tested, and so is each error's problem and position. So is refusing a name that's past the
   depth limit, or an exclusion inside another.

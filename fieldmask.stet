@@ -176,7 +176,15 @@ pub fn Schema.parse_hidden(self, text: Str) -> Mask fails SelectionError {
     }
   }
 
-  @parse(text)
+  var budget = Budget { left: @max_work }
+  selection = if parser.is_blank(text) {
+    Selection {}
+  } else {
+    parser.parse(text, @layout, @presets, @layout.root, edit budget, is_excluding: true)
+  }
+
+  proof if written is some(term) { selections.same_cover_as_term(selection, term, @layout) }
+  Mask { layout: @layout, tree: selection.resolve_hidden(@layout, edit budget) }
 }
 
 // What a text says, with this schema's presets written out. It's none if the text breaks the

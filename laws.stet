@@ -65,6 +65,19 @@ pub proof fn hiding_removes_what_excluding_would(schema: Schema, mask: Mask, tex
       }
     }
   }
+
+  if schema.parse_hidden(text) returns hidden and mask.layout == hidden.layout {
+    paths.same_layouts_agree(mask.layout, hidden.layout)
+    prove every path: FieldPath {
+      if mask.is_plain(path) {
+        hidden.is_plain(path) and if mask.has(path) { path.steps.size <= hidden.layout.root.levels }
+      }
+    } by {
+      paths.same_paths(path.steps, mask.layout, hidden.layout, mask.layout.root)
+      paths.path_follows_route(mask.tree, path.steps, mask.layout, mask.layout.root)
+      paths.room_goes_by_length(path.steps, mask.layout, mask.layout.root)
+    }
+  }
 }
 
 // A client that gets a field has the key of each record around it, unless it excluded that key.

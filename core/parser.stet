@@ -42,12 +42,15 @@ pub fn is_blank(text: Str) -> Bool {
   text.skip(0, whitespace) == text.size
 }
 
+// With `is_excluding`, the whole text is read as what follows a "-" is, and the result includes
+// what that would exclude.
 pub fn parse(
   text: Str,
   layout: Layout,
   presets: Presets,
   scope: Scope,
   edit budget: Budget,
+  is_excluding: Bool = false,
 ) -> Selection fails SelectionError {
   proved require layout.has(scope)
     and scope.levels <= layout.root.levels
@@ -55,10 +58,10 @@ pub fn parse(
   claim if succeeds {
     term_in(text) is some(term)
       and presets.reads_as(result, term, layout, scope)
-      and result.watches_names(term, layout, scope)
+      and (is_excluding or result.watches_names(term, layout, scope))
   }
 
-  var parser = Parser { input: scan.new(text), layout, presets, budget }
+  var parser = Parser { input: scan.new(text), layout, presets, budget, is_excluding }
   selection = parser.list(scope)
   budget = parser.budget
   end = parser.next_offset()

@@ -13,6 +13,13 @@ pub proof fn same_layouts_agree(a: Layout, b: Layout) {
   same_shapes_before(a, b, a.root, a.fields_in(a.root).size)
 }
 
+pub proof fn same_paths(path: [Step], a: Layout, b: Layout, scope: Scope) {
+  require a.is_same_as(b)
+  claim is_path(path, a, scope) == is_path(path, b, scope)
+
+  if path.first() is some(step) { same_paths(path[1..], a, b, below(scope, step)) }
+}
+
 proof fn same_contents(tree: Tree, path: [Step], a: Layout, b: Layout, scope: Scope) {
   require a.is_same_as(b)
   claim contains(tree, path, a, scope) == contains(tree, path, b, scope)

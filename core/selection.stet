@@ -101,6 +101,33 @@ pub fn Selection.resolve(self, layout: Layout, edit budget: Budget) -> Tree fail
   keyed
 }
 
+// Returns the fields that this would exclude from the layout's root, if a "-" stood before it.
+pub fn Selection.resolve_hidden(self, layout: Layout, edit budget: Budget) -> Tree
+    fails SelectionError {
+  claim if succeeds { fits(result, shape_of(layout, layout.root)) }
+  claim if succeeds {
+    every path: FieldPath {
+      if is_plain_path(path.steps, layout, layout.root) {
+        contains(result, path.steps, layout, layout.root)
+          == (path.steps.size <= layout.root.levels and @included.covers(path.steps))
+      }
+    }
+  }
+
+  hidden = @included.to_exclude(layout, layout.root, edit budget)
+  prove every path: FieldPath {
+    if is_plain_path(path.steps, layout, layout.root) {
+      contains(hidden, path.steps, layout, layout.root)
+        == (path.steps.size <= layout.root.levels and @included.covers(path.steps))
+    }
+  } by {
+    paths.room_goes_by_length(path.steps, layout, layout.root)
+    paths.path_follows_route(hidden, path.steps, layout, layout.root)
+  }
+
+  hidden
+}
+
 pub fn Picks.is_empty(self) -> Bool { @extent is :unnamed and @fields.is_empty() }
 
 fn Picks.named(take self, offset: Size) -> Picks { Picks { ..self, named_at: offset } }
