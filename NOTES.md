@@ -11,7 +11,7 @@
 2. I get each field that I asked for and didn't exclude, and no other but the keys of the records
    that those are in. I don't have to ask for those keys, and get each one that I didn't exclude.
 3. Selections that name the same fields are equal and print identically, and what's printed reads
-   back as the same mask.
+   back as the same mask, under the schema that printed it.
 4. An intersection wants just the fields that both masks want, so a client can't get past a mask of
    what it's allowed to see.
 5. No mask wants a path that's longer than the depth limit.

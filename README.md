@@ -139,7 +139,7 @@ The result is an ordinary mask, so its standard form reads back with `parse`, an
 | `mask.trim(response, path)` | Takes JSON text, and returns it with only the wanted fields, or fails with a `ResponseError`. |
 | `a.intersect(b)`, `a.union(b)`, `a.without(b)` | Combine masks, or fail with `DifferentSchemas`. |
 | `a == b`, `a.is_subset_of(b)`, `mask.is_empty()` | Compare masks by their fields. |
-| `mask.text()`, `"{mask}"` | Prints the standard form. |
+| `mask.text()`, `"{mask}"` | Prints the standard form, which is good only for this schema. |
 
 A type that lists no `defaults` has its plain fields as defaults. A preset may use the presets that
 are declared before it.
@@ -169,7 +169,14 @@ the whole name, unescaped.
 The standard form has the fields in their declared order, in groups, with no spaces. A wholly wanted
 record that has records inside it prints as `**`, and the empty mask prints as `-*`. A wanted record
 that lacks its key has that excluded in its declared place, as in `-id,title`. The text reads back
-as the same mask under the same schema, so it makes a good cache key.
+as the same mask under the same schema, so it makes a good cache key while that schema lasts.
+
+**A standard form is good only for the schema that printed it.** `title,author(name,email)` prints
+as `**` if that's all there is, and then takes in a `password` that you add to User later. So drop
+such cache keys when the schema changes, and **save a rule of what a client may see as your own
+text, with its plain fields spelled out.** Wildcards, presets and a record's bare name can all grow
+with the schema, and a key that you declare later comes along even with spelled-out fields. Save
+fields to hide as your own text too, so that a hidden record's new fields are hidden with it.
 
 ## Listing and trimming
 Both calls start at the root, or at the record whose dotted `path` you give. An empty path is the

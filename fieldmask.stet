@@ -217,6 +217,7 @@ Mask is Equal
 
 Mask is Shown {
   // Returns the standard form, which is the same for equal masks and reads back as this one.
+  // It's good only for this schema: its `**` would take in any field that's declared later.
   fn text(self) -> Text { printer.print(@tree, @layout) }
 }
 

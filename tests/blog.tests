@@ -38,7 +38,7 @@ pub fn blog(max_depth: Int = 4) -> Schema { Schema.new(blog_types(), "Post", max
 pub fn standard(text: Str, max_depth: Int = 4) -> Text { blog(max_depth).parse(text).text() }
 
 // Both types have a key, and a user has a field that's neither its key nor a default.
-pub fn small_blog() -> Schema {
+pub fn small_blog(more_user_fields: [Str] = []) -> Schema {
   types = [
     RecordType {
       name: "Post",
@@ -47,7 +47,8 @@ pub fn small_blog() -> Schema {
     },
     RecordType {
       name: "User",
-      fields: [plain("name"), plain("email"), plain("login")],
+      fields: [plain("name"), plain("email"), plain("login")]
+        + more_user_fields.map(name => plain(name)),
       defaults: ["name"],
       key: "login",
     },
