@@ -1,10 +1,7 @@
 # Notes
 
 ## Open questions about the spec
-- **May a client exclude a key?** It may. Keys are meant to come with any field of their record, but
-  an exclusion always wins (rule 1), so `title,-id` has no `id`. `without` can take a key out too.
-- **How does a mask print if it has a record without its key?** With the key excluded in its
-  declared place, as in `-id,title`. A plain `title` would read back with the key, against rule 3.
+None.
 
 ## Rules that must always hold
 1. A field that I excluded is never wanted, wherever I wrote the exclusion.
@@ -40,6 +37,8 @@
   `author(-id,email)`, which is just the e-mail address.
 - Excluding part of a record, as in `-author.id`, doesn't ask for the rest of it.
 - A record with no wanted fields left isn't wanted.
+- A client may exclude a key, so `title,-id` has no `id`. `without` can take a key out too.
+- A record without its key prints with the key excluded in its declared place, as in `-id,title`.
 - Excluding a field doesn't exclude its record's key. A key that's asked for, even by a wildcard or
   as a default, keeps its record wanted when all else there is excluded.
 - Names are case-sensitive. They can have any character except ASCII whitespace, ASCII control
@@ -49,6 +48,8 @@
 - An empty group, a stray comma, and a group after a wildcard or a preset are errors.
 - Only the first mistake is reported. A group that's never closed is reported at its `(`, and a
   group or a path under a plain field at its `(` or `.`.
+- Text that ends where a field is due, as in `author(name,`, is `expected a field` at its end,
+  though its group is also unclosed.
 - A record with only exclusions and no room for its defaults is reported at its first name outside
   an exclusion, and only if the text has no other mistake. It's an error even if the record is also
   excluded, if a `**` covers it, as in `**,page(-total)`, or if a preset has its bare name. A

@@ -1,5 +1,6 @@
 import fieldmask { Member, RecordType, Schema, SelectionError, plain }
-import ./blog { blog }
+import ./blog { blog, small_blog }
+import ./depth { answer }
 
 fn message(text: Str, max_depth: Int = 4) -> Text {
   mask = blog(max_depth).parse(text) catch e { return "{e}" }
@@ -56,6 +57,11 @@ test message {
   "author(id).name", 4  => "column 11: expected a comma"
   "author(posts(id)", 4 => "column 7: this '(' is never closed"
   "author(id))", 4      => "column 11: this ')' closes nothing"
+}
+
+test "a missing field is reported ahead of the group that it leaves unclosed" {
+  expect answer(small_blog(), "author(name,") == "column 13: expected a field"
+  expect answer(small_blog(), "author(name") == "column 7: this '(' is never closed"
 }
 
 test "an offset counts bytes, and a column counts characters" {

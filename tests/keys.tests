@@ -2,6 +2,7 @@
 import fieldmask {
   DifferentSchemas, Member, Preset, RecordType, Schema, SchemaError, nested, plain,
 }
+import ./blog { small_blog }
 
 fn keyed_blog(take post_key: Text? = "id", take user_key: Text? = "login") -> Schema {
   types = [
@@ -114,6 +115,7 @@ test "an exclusion wins over a key, at its own path alone" {
   expect standard(text) == "id,author(name,-login)"
   expect standard("author(-login,manager.name)") == "id,author(-login,manager(name,login))"
   expect standard(each("title,-id", "-id", "-id,title")) == "-id,title"
+  expect small_blog().parse("title,-id").text() == "-id,title"
 }
 
 test "a client can't get a key that the service has excluded" {
