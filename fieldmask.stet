@@ -221,6 +221,25 @@ Mask is Shown {
   fn text(self) -> Text { printer.print(@tree, @layout) }
 }
 
+// A mask's standard form has more bytes than the caller allowed.
+pub data TextTooLong { max_bytes: Size }
+
+TextTooLong is Shown {
+  fn text(self) -> Text {
+    "the mask's standard form is longer than max_bytes, {@max_bytes}"
+  }
+}
+
+// Returns the whole standard form if it has at most `max_bytes` bytes. Use this for a client's
+// mask, since a short selection can print as gigabytes. The work stops at the limit.
+pub fn Mask.text_within(self, max_bytes: Size) -> Text fails TextTooLong {
+  claim if succeeds { result.size <= max_bytes }
+
+  text = @text()
+  if text.size > max_bytes { fail TextTooLong { max_bytes } }
+  text
+}
+
 // Returns whether the mask has the field at a dotted path, such as `author.name`. A record is
 // wanted if any field inside it is, and nothing past the depth limit is wanted.
 //

@@ -30,7 +30,10 @@ fn wide(take row: List<Field>, first_preset: Str, max_depth: Int) -> Schema {
   Schema.new(types, "Node", max_depth, doubling_presets(first_preset, 11))
 }
 
-fn is_refused(mask: Mask, max_bytes: Size) -> Bool { mask.text().size > max_bytes }
+fn is_refused(mask: Mask, max_bytes: Size) -> Bool {
+  _ = mask.text_within(max_bytes) catch _ { return true }
+  false
+}
 
 fn refuse_to_print(schema: Schema, what: Str) {
   start = Clock.monotonic()
@@ -38,6 +41,17 @@ fn refuse_to_print(schema: Schema, what: Str) {
   check(Clock.monotonic() - start < 1s, "the time to refuse {what}")
 }
 
-fn main() {
+// A whole record takes one place in a mask. These are the ways in which it can cost far more than
+// that to print: by the text that it has, or by the fields that add nothing to its text.
+fn long_texts() {
   refuse_to_print(wide(plain_fields(1000), "*", 15), "rows of 1,000 fields")
+  refuse_to_print(wide([plain("f".repeat(5000))], "*", 15), "rows with one long name")
+
+  too_deep = List.filled_by(50_000, n => nested("n{n}", "Node"))
+  refuse_to_print(wide(too_deep + [plain("f")], "**,-x", 13), "rows of records that have no room")
+
+  deep = plain_fields(50_000) + [nested("n", "Node")]
+  refuse_to_print(wide(deep, "**,-x", 15), "wide rows that print as **")
 }
+
+fn main() { long_texts() }

@@ -1,11 +1,13 @@
 // Printing within a limit. test/runaway.stet checks that a refusal comes promptly.
-import fieldmask { Mask, RecordType, Schema, plain }
+import fieldmask { Mask, RecordType, Schema, TextTooLong, plain }
+import random
 import ./blog { small_blog }
 import ./doubling { wide }
+import ./model { draw_sample }
+import ./syntax { draw_services }
 
 fn within(mask: Mask, max_bytes: Size) -> Text {
-  text = mask.text()
-  if text.size <= max_bytes { text } else { "refused" }
+  mask.text_within(max_bytes) catch _ { "refused" }
 }
 
 test "a mask prints within as many bytes as its standard form has, and no fewer" {
@@ -30,4 +32,25 @@ test "a short request that would print as a gigabyte is refused" {
   schema = wide()
   expect within(schema.parse("@p11"), 1_000_000) == "refused"
   expect within(schema.parse("l.x"), 1_000_000) == "l(x)"
+}
+
+test "a refusal names the limit" {
+  refusal = TextTooLong { max_bytes: 3 }
+  expect small_blog().parse("title").text_within(3) fails refusal
+  expect "{refusal}" == "the mask's standard form is longer than max_bytes, 3"
+}
+
+test "at every limit, a mask gives its whole standard form exactly when that fits" (seed: u32) {
+  var rng = random.new(seed)
+  for service in draw_services(edit rng) {
+    schema = service.schema()
+    drawn = schema.parse(draw_sample(edit rng, service).text)
+    for mask in [drawn, schema.parse("**").without(drawn)] {
+      text = mask.text()
+      for max_bytes in 0..text.size { expect mask.text_within(max_bytes) fails TextTooLong { .. } }
+      for max_bytes in [text.size, text.size + 1, 1 << 56] {
+        expect mask.text_within(Size(max_bytes)) == text
+      }
+    }
+  }
 }
