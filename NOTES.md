@@ -31,6 +31,8 @@ None.
 17. Declaring keys doesn't change which selections are accepted, or their errors. A schema with no
     keys is untouched by the rules for them.
 18. Taking away fields to hide removes each field that excluding them would, and no other.
+19. Printing within a limit gives the whole standard form exactly when that fits. Refusing takes time
+    and memory that go by the limit and the mask's own size, and not by the whole text's length.
 
 ## Other rules
 - Groups under the same field are merged before defaults apply, so `author(-id),author(email)` is

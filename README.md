@@ -26,7 +26,8 @@ fn main() {
   // For each request:
   asked = schema.parse("author(@contact),id") catch e { return Console.print("400 {e}") }
   mask = asked.intersect(allowed)
-  Console.print("{mask}")  // id,author(name)
+  cache_key = mask.text_within(10_000) catch e { return Console.print("400 {e}") }
+  Console.print(cache_key)  // id,author(name)
   Console.print("{mask.wants("author.email")}")  // false
 
   // Build your queries from these.
@@ -140,6 +141,7 @@ The result is an ordinary mask, so its standard form reads back with `parse`, an
 | `a.intersect(b)`, `a.union(b)`, `a.without(b)` | Combine masks, or fail with `DifferentSchemas`. |
 | `a == b`, `a.is_subset_of(b)`, `mask.is_empty()` | Compare masks by their fields. |
 | `mask.text()`, `"{mask}"` | Prints the standard form, which is good only for this schema. |
+| `mask.text_within(max_bytes)` | Returns the standard form if it has at most that many bytes, or fails with `TextTooLong`. |
 
 A type that lists no `defaults` has its plain fields as defaults. A preset may use the presets that
 are declared before it.
@@ -157,8 +159,13 @@ once groups are merged. NOTES.md has the exact count. Past the limit, `parse` st
 
 Names that the client spells out and `**` count nothing, so a standard form always reads back.
 **Spelled-out names still cost their number times their records' width,** so limit the length of a
-client's text too. Printing a mask isn't counted, and takes more than parsing did if the mask has
-many whole records of plain fields, since each of those is spelled out.
+client's text too.
+
+**Print a client's mask with `text_within`,** for a cache key or a log. `max_work` doesn't count
+printing, and each whole record of plain fields is spelled out, so four bytes from a client can
+print as a gigabyte. `text_within` never returns a part of the text. It stops at the limit, so
+refusing takes time and memory that go by the limit and the mask's own size, in which a partly
+wanted record counts for all of its fields. `text()` and `"{mask}"` have no limit.
 
 An error's message shows the first 64 characters (code points) of an unknown field or preset, and
 then `...` if there were more. These are written in the form `\u{202e}`: U+0080 to U+00A0, U+00AD,
@@ -248,6 +255,7 @@ These are proved for every schema, text and mask:
 - **Trimming fails exactly when** its path is bad, or the response isn't JSON, repeats a name, is
   too deep or too large, or has a string, a number or a boolean in place of the starting record or
   of a wanted one.
+- **`text_within` never returns more bytes than its limit.**
 - **No call panics or loops forever,** and each recursion has a bounded depth.
 
 The proofs stop here:
@@ -258,7 +266,7 @@ The proofs stop here:
 - The two rules on keys are for parsed masks, and don't hold for combined ones. `without` can leave
   a record with no key, and an intersection can keep a record for its key alone.
 - Printing is proved not to crash. That equal masks print identically, and that the text reads back,
-  are only tested.
+  are only tested. So is that `text_within` gives the whole standard form exactly when that fits.
 - Cutting and escaping the name in an error's message is only tested.
 - Trimming a trimmed response by a subset of its mask gives the same as trimming the original, but
   that's only tested. So is which error listing or trimming gives, its position or place, and that
@@ -280,7 +288,8 @@ The tests generate record types, keys, presets and selections, and compare the m
 that keeps plain sets of paths. They plant each kind of mistake at each point of those selections,
 and expect its exact position. They check `max_expansion` and `max_work` against slow counts, and
 try recursive defaults at depth limits up to 100. test/large.stet runs selections of 5 MB and a
-depth of 100.
+depth of 100. Generated masks are printed within each limit up to their size, and test/runaway.stet
+times the refusals.
 
 Generated responses are trimmed by a slow model too, from the root and from inside.
 test/responses.stet times responses of megabytes, 256 levels, and records of 20,000 fields.

@@ -34,6 +34,7 @@ pub type Member = problem.Member
 pub type Problem = problem.Problem
 pub type SelectionError = problem.SelectionError
 pub type ResponseError = trimmer.ResponseError
+pub type TextTooLong = printer.TextTooLong
 
 // Declares a field that has no fields inside it.
 pub fn plain(name: Str) -> Field { Field { name } }
@@ -218,15 +219,8 @@ Mask is Equal
 Mask is Shown {
   // Returns the standard form, which is the same for equal masks and reads back as this one.
   // It's good only for this schema: its `**` would take in any field that's declared later.
-  fn text(self) -> Text { printer.print(@tree, @layout) }
-}
-
-// A mask's standard form has more bytes than the caller allowed.
-pub data TextTooLong { max_bytes: Size }
-
-TextTooLong is Shown {
   fn text(self) -> Text {
-    "the mask's standard form is longer than max_bytes, {@max_bytes}"
+    printer.print(@tree, @layout, max_bytes: none) catch _ { never }
   }
 }
 
@@ -235,9 +229,7 @@ TextTooLong is Shown {
 pub fn Mask.text_within(self, max_bytes: Size) -> Text fails TextTooLong {
   claim if succeeds { result.size <= max_bytes }
 
-  text = @text()
-  if text.size > max_bytes { fail TextTooLong { max_bytes } }
-  text
+  printer.print(@tree, @layout, max_bytes)
 }
 
 // Returns whether the mask has the field at a dotted path, such as `author.name`. A record is

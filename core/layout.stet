@@ -12,6 +12,7 @@ pub type Layout {
   signature: Text,
   // For each record, whether its defaults are all that it has, however far down.
   is_whole: List<Bool>,
+  outlines: List<Outline>,
   pub readonly has_keys: Bool,
   pub readonly root: Scope,
 }
@@ -28,6 +29,7 @@ pub type Layout {
   claim has_true_depths(@records, only_defaults: true)
   claim @signature == spelling(@records)
   claim marks_whole_defaults(@is_whole, @records)
+  claim @outlines.size == @records.size
   claim @has_keys == any record in @records {
     any field in record.fields { field.is_key }
   }
@@ -57,6 +59,15 @@ pub data Field {
 
 pub type Depth = Int where it >= 1
 
+// What it takes to print a whole record. A mask may hold a great many of those, so printing
+// mustn't look through the fields of each.
+data Outline {
+  // With commas between them.
+  plain_names: Text,
+  // The least depth of the fields that hold records, if any do.
+  nested_depth: Depth?,
+}
+
 // A position inside a record. `levels` is how many more names the depth limit allows from there.
 pub data Scope { record: RecordId, levels: Levels }
 
@@ -84,12 +95,14 @@ pub fn Layout.new(types: [RecordType], root: Str, max_depth: Int) -> Layout fail
 
   signature = signature_of(records)
   is_whole = find_whole(records)
+  outlines = records.map(outline_of)
   has_keys = records.any(record => record.fields.any(field => field.is_key))
   Layout {
     records,
     ids,
     signature,
     is_whole,
+    outlines,
     has_keys,
     root: Scope { record: root_id, levels: max_depth },
   }
@@ -256,6 +269,13 @@ fn is_whole_default(field: Field, is_whole: [Bool]) -> Bool {
   field.is_default and (field.record is not some(inner) or is_whole[Int(inner)])
 }
 
+fn outline_of(record: Record) -> Outline {
+  Outline {
+    plain_names: record.fields.filter(it => it.record is none).map(it => it.name).join(","),
+    nested_depth: record.fields.filter(it => it.record is not none).map(it => it.depth).min(),
+  }
+}
+
 // Spells out all that was declared. A field's name can't hold the punctuation that's used here. A
 // type's name can, so its size comes first.
 fn signature_of(records: [Record]) -> Text {
@@ -299,6 +319,16 @@ pub fn Layout.has_whole_defaults(self, scope: Scope) -> Bool {
   proved require @has(scope)
 
   @is_whole[Int(scope.record)]
+}
+
+// Returns the names of a record's plain fields, with commas between them. It's none if the depth
+// limit has room for a record inside this one.
+pub fn Layout.flat_names(self, scope: Scope) -> Str? {
+  proved require @has(scope)
+
+  outline = @outlines[Int(scope.record)]
+  if outline.nested_depth is some(depth) and depth <= scope.levels { return none }
+  outline.plain_names
 }
 
 // Whether a field has anything to select here. A Tree has a child for just the fields that do.

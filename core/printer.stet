@@ -3,28 +3,49 @@ import ./layout { Layout, Scope }
 import ./paths { field_has_slot, shape_of }
 import ./tree { Tree, fits }
 
-pub fn print(tree: Tree, layout: Layout) -> Text {
-  proved require fits(tree, shape_of(layout, layout.root))
+// A standard form has more bytes than the caller allowed.
+pub data TextTooLong { max_bytes: Size }
 
-  // Empty text would read back as the defaults.
-  if tree is :nothing { return "-*" }
-
-  var out = ""
-  write_fields(edit out, tree, layout, layout.root)
-  out
+TextTooLong is Shown {
+  fn text(self) -> Text {
+    "the mask's standard form is longer than max_bytes, {@max_bytes}"
+  }
 }
 
-fn write_fields(edit out: Text, tree: Tree, layout: Layout, scope: Scope) {
-  proved require layout.has(scope) and fits(tree, shape_of(layout, scope))
-  decreases scope.levels
+// `max_bytes` is none if there's no limit.
+pub fn print(tree: Tree, layout: Layout, max_bytes: Size?) -> Text fails TextTooLong {
+  proved require fits(tree, shape_of(layout, layout.root))
+  claim if max_bytes is some(limit) { fails or result.size <= limit } else { succeeds }
 
-  // Spelling out all of a recursive type could take millions of names. A flat record is short.
-  fields = layout.record(scope).fields
-  if tree is :everything and fields.any(f => f.record is not none and scope.has_room_for(f)) {
-    return out.add("**")
+  var printer = Printer { max_bytes }
+
+  // Empty text would read back as the defaults.
+  if tree is :nothing { printer.add("-*") } else { printer.fields(tree, layout, layout.root) }
+  take printer.out
+}
+
+type Printer { max_bytes: Size?, out: Text = "" }
+  claim @max_bytes is not some(limit) or @out.size <= limit
+
+// All of the text goes through here, so the work stops at the limit.
+fn Printer.add(edit self, piece: Str) fails TextTooLong {
+  if @max_bytes is some(max_bytes) and piece.size > max_bytes - @out.size {
+    fail TextTooLong { max_bytes }
   }
 
-  start = out.size
+  @out.add(piece)
+}
+
+fn Printer.fields(edit self, tree: Tree, layout: Layout, scope: Scope) fails TextTooLong {
+  proved require layout.has(scope) and fits(tree, shape_of(layout, scope))
+  decreases scope.levels
+  claim @max_bytes == old @max_bytes and (succeeds or @max_bytes is not none)
+
+  // Spelling out all of a recursive type could take millions of names. A flat record is short.
+  if tree is :everything { return @add(layout.flat_names(scope) else "**") }
+
+  fields = layout.record(scope).fields
+  start = @out.size
   var slot = 0
   for at, field in fields {
     if not scope.has_room_for(field) { continue }
@@ -34,19 +55,20 @@ fn write_fields(edit out: Text, tree: Tree, layout: Layout, scope: Scope) {
     slot += 1
     if child is :nothing and not field.is_key { continue }
 
-    if out.size > start { out.push(',') }
+    if @out.size > start { @add(",") }
 
     // A missing key has to be excluded, or it would come back when the text is read.
     if child is :nothing {
-      out.add("-{field.name}")
+      @add("-")
+      @add(field.name)
       continue
     }
 
-    out.add(field.name)
+    @add(field.name)
     if scope.inside(field) is some(inside) {
-      out.push('(')
-      write_fields(edit out, child, layout, inside)
-      out.push(')')
+      @add("(")
+      @fields(child, layout, inside)
+      @add(")")
     }
   }
 }
