@@ -34,6 +34,7 @@ pub type SchemaError =
   | invalid_preset(Member, SelectionError)
   | unknown_key(Member)
   | key_holds_records(Member)
+  | preset_too_large(Member, Size)
 
 SchemaError is Shown {
   fn text(self) -> Text {
@@ -50,6 +51,8 @@ SchemaError is Shown {
       :invalid_preset(it, error) => "in the preset @{it.name} of {it.record}, {error}"
       :unknown_key(it) => "the key '{it.name}' isn't a field of {it.record}"
       :key_holds_records(it) => "the key '{it.name}' of {it.record} has to be a plain field"
+      :preset_too_large(it, limit) =>
+        "the presets in @{it.name} of {it.record} expand past max_expansion, {limit} fields"
     }
   }
 }

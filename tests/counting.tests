@@ -1,6 +1,6 @@
 // Works out slowly what a request counts toward `max_work`, from the words in NOTES.md, and expects
-// the package to accept it with just that limit.
-import fieldmask { Schema, SelectionError }
+// the package to accept it with just that limit. It does the same for a preset and `max_expansion`.
+import fieldmask { Member, RecordType, Schema, SchemaError, SelectionError }
 import random
 import ./expansion { has_only_defaults }
 import ./model { draw_accepted }
@@ -157,6 +157,26 @@ test "a standard form reads back with no work allowed, and the masks combine" (s
     drawn = schema.parse(text_of(draw_accepted(edit rng, service)))
     for mask in [drawn, drawn.without(drawn), strict.parse("**").without(drawn)] {
       expect strict.parse(mask.text()) == mask
+    }
+  }
+}
+
+test "a schema is refused for the first preset whose uses count for too much" (seed: u32) {
+  var rng = random.new(seed)
+  for service in draw_services(edit rng) {
+    // Where every field is a default, the defaults count nothing toward `max_expansion`.
+    (world, presets) = (service.world, service.declared())
+    types = world.types.map(it => RecordType { ..it, defaults: it.fields.map(field => field.name) })
+    counts = service.presets.map(it => uses_in(it.items, service, it.record))
+    for limit in Set.of(counts + counts.map(count => max(count - 1, 0))) {
+      at = counts.find_where(count => count > limit) else {
+        expect Schema.new(types, world.root, world.max_depth, presets, limit, max_work: 0) succeeds
+        continue
+      }
+
+      member = Member { record: presets[at].record, name: presets[at].name }
+      refusal = SchemaError.preset_too_large(member, limit)
+      expect Schema.new(types, world.root, world.max_depth, presets, limit) fails refusal
     }
   }
 }

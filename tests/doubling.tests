@@ -40,14 +40,14 @@ fn refusal(make: fn() -> Schema fails SchemaError) -> Text {
 test "presets may double until one's uses of others count for more than 100,000" {
   expect doubling(15).parse("@p2").text() == "l(l(x),r(x)),r(l(x),r(x))"
   expect refusal(() => doubling(16))
-    == "in the preset @p16 of Node, the uses of presets expand past max_expansion, 100000 fields"
+    == "the presets in @p16 of Node expand past max_expansion, 100000 fields"
 }
 
 test "the limit on a preset's uses is max_expansion, and not max_work" {
   presets = doubling_presets("x", 3)
   expect limited(presets, 20, max_work: each(0, 1_000_000)) succeeds
   expect refusal(() => limited(presets, 19))
-    == "in the preset @p3 of Node, the uses of presets expand past max_expansion, 19 fields"
+    == "the presets in @p3 of Node expand past max_expansion, 19 fields"
 }
 
 test "names that a preset spells out count nothing" {
