@@ -31,8 +31,10 @@ None.
 17. Declaring keys doesn't change which selections are accepted, or their errors. A schema with no
     keys is untouched by the rules for them.
 18. Taking away fields to hide removes each field that excluding them would, and no other.
-19. Printing within a limit gives the whole standard form exactly when that fits. Refusing takes time
-    and memory that go by the limit and the mask's own size, and not by the whole text's length.
+19. Printing within a limit gives the whole standard form exactly when that fits. Refusing takes
+    time and memory that go by the limit and the mask's own size, and not by the text's length.
+20. No accepted preset has more than `max_expansion` fields written out for the presets that it
+    uses.
 
 ## Other rules
 - Groups under the same field are merged before defaults apply, so `author(-id),author(email)` is
@@ -64,6 +66,7 @@ None.
   limit.
 - `max_expansion` counts all the fields of each record that's written out, default or not, apart
   from those that the depth limit has no room for. Types that no client can reach aren't counted.
+- If a preset has a mistake and also uses too much of other presets, either may be reported.
 - A request is too large if these add up to more than `max_work`:
   - Each use of a preset counts one for each different path in it, to a record or a plain field,
     that's within the depth limit there. Inclusions and exclusions are counted apart, so `a(b,-c)`

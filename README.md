@@ -152,6 +152,11 @@ defaults would take more than `max_expansion` fields, which is 100,000 unless yo
 lower `max_depth`, or take a recursive field out of the defaults. A record under which every field
 is a default costs nothing, at any depth.
 
+Presets that use each other can double too. `Schema.new` fails with `preset_too_large` at the first
+preset whose uses of presets add up to more than `max_expansion`, without writing out the rest. A
+use counts as it does toward `max_work`, and names that are spelled out count nothing. The limit is
+for each preset, and not for all of them together.
+
 **`max_work` limits what one `parse` writes out for a client,** and is 1,000,000 fields unless you
 set it. Each use of a preset counts for its size, and so do the defaults and `*` that are filled in
 once groups are merged. NOTES.md has the exact count. Past the limit, `parse` stops and fails with

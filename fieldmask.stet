@@ -50,7 +50,8 @@ pub type Schema { layout: Frozen<Layout>, presets: Presets, max_work: Size }
 
 // Selections start at the type named `root`. `max_depth` is the most names that a path may have, so
 // `author.name` needs 2. It can be from 1 to 100. A preset may use the presets that come before it.
-// `max_expansion` is the most fields that one record's defaults may take to write out.
+// `max_expansion` is the most fields that one record's defaults may take to write out, and the
+// most that the presets used in any one preset may.
 // `max_work` is the most that one `parse` may write out for presets, defaults and `*`.
 pub fn Schema.new(
   types: [RecordType],
@@ -73,12 +74,12 @@ pub fn Schema.new(
   }
 
   expansion.check(schema.layout, max_expansion)
-  for preset in presets { schema.add_preset(preset) }
+  for preset in presets { schema.add_preset(preset, max_expansion) }
 
   schema
 }
 
-fn Schema.add_preset(edit self, preset: Preset) fails SchemaError {
+fn Schema.add_preset(edit self, preset: Preset, max_expansion: Size) fails SchemaError {
   claim if succeeds {
     @presets.definitions == meaning.with_preset(old @presets.definitions, preset, @layout)
   }
@@ -88,8 +89,10 @@ fn Schema.add_preset(edit self, preset: Preset) fails SchemaError {
   if not declaration.is_name(preset.name) { fail :invalid_name(member) }
   if @presets.selections.has((scope.record, preset.name)) { fail :duplicate_name(member) }
 
-  var unlimited = Budget { left: none }
-  selection = parser.parse(preset.selection, @layout, @presets, scope, edit unlimited) catch e {
+  // Only the uses of earlier presets spend this.
+  var budget = Budget { left: max_expansion }
+  selection = parser.parse(preset.selection, @layout, @presets, scope, edit budget) catch e {
+    if e.problem is :too_large { fail :preset_too_large(member, max_expansion) }
     fail :invalid_preset(member, e)
   }
 

@@ -31,7 +31,7 @@ type Parser {
   input: scan.Scanner,
   layout: read Layout,
   presets: read Presets,
-  budget: Budget = Budget { left: none },
+  budget: Budget,
   is_excluding: Bool = false,
 }
 
@@ -93,7 +93,13 @@ pub fn parse_path(text: Str, layout: Layout) -> Target fails SelectionError {
 
   claim if succeeds and whole is some(path) { result.is_end_of(path, layout, layout.root) }
 
-  var parser = Parser { input: scan.new(text), layout, presets: no_presets }
+  var parser = Parser {
+    input: scan.new(text),
+    layout,
+    presets: no_presets,
+    budget: Budget { left: 0 },
+  }
+
   var scope = layout.root, slots = List<Size>(), is_within_limit = true
   loop {
     spec rest = path_in(parser.input.rest, layout, scope)

@@ -54,4 +54,18 @@ fn long_texts() {
   refuse_to_print(wide(deep, "**,-x", 15), "wide rows that print as **")
 }
 
-fn main() { long_texts() }
+fn doubling(last: Size) {
+  start = Clock.monotonic()
+  _ = Schema.new([node()], "Node", 100, doubling_presets("x", last)) catch e {
+    check(e is :preset_too_large(it, 100_000) and it.name == "p16", "presets up to p{last}")
+    return check(Clock.monotonic() - start < 1s, "the time to refuse presets up to p{last}")
+  }
+
+  check(false, "presets up to p{last}")
+}
+
+fn main() {
+  long_texts()
+  doubling(16)
+  doubling(60)
+}

@@ -39,7 +39,7 @@ fn refusal(make: fn() -> Schema fails SchemaError) -> Text {
 
 test "presets may double until one's uses of others count for more than 100,000" {
   expect doubling(15).parse("@p2").text() == "l(l(x),r(x)),r(l(x),r(x))"
-  expect refusal(() => doubling(16))
+  expect refusal(() => doubling(each(16, 60)))
     == "the presets in @p16 of Node expand past max_expansion, 100000 fields"
 }
 
