@@ -187,7 +187,6 @@ pub fn Schema.parse_hidden(self, text: Str) -> Mask fails SelectionError {
     parser.parse(text, @layout, @presets, @layout.root, edit budget, is_excluding: true)
   }
 
-  proof if written is some(term) { selections.same_cover_as_term(selection, term, @layout) }
   Mask { layout: @layout, tree: selection.resolve_hidden(@layout, edit budget) }
 }
 

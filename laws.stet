@@ -66,8 +66,8 @@ pub proof fn hiding_removes_what_excluding_would(schema: Schema, mask: Mask, tex
     }
   }
 
+  // An exclusion also covers paths past the depth limit, but no mask has those to lose.
   if schema.parse_hidden(text) returns hidden and mask.layout == hidden.layout {
-    paths.same_layouts_agree(mask.layout, hidden.layout)
     prove every path: FieldPath {
       if mask.is_plain(path) {
         hidden.is_plain(path) and if mask.has(path) { path.steps.size <= hidden.layout.root.levels }

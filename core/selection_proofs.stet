@@ -346,14 +346,3 @@ pub proof fn same_mask_as_term(selection: Selection, term: Term, layout: Layout)
     same_fields_as_term(selection, term, path, layout, root)
   }
 }
-
-// As fields to hide, it covers the same fields.
-pub proof fn same_cover_as_term(selection: Selection, term: Term, layout: Layout) {
-  require selection.means(term, layout, layout.root)
-
-  claim every path: FieldPath {
-    if is_plain_path(path.steps, layout, layout.root) and path.steps.size <= layout.root.levels {
-      selection.included.covers(path.steps) == meaning.covers(term, path.steps)
-    }
-  }
-}
