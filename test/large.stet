@@ -1,10 +1,7 @@
 // Runs the largest inputs through the built package: megabytes of text, the highest depth limit,
 // and records with a thousand fields.
 import fieldmask { Preset, RecordType, Schema, nested, plain }
-
-fn check(is_right: Bool, what: Str) {
-  if not is_right { panic("wrong answer for {what}") }
-}
+import ./checks { check }
 
 // Returns 10,000 different paths of 99 names each.
 fn deepest_records() -> List<Text> {

@@ -1,21 +1,7 @@
 // A record that a client names mustn't be lost to the depth limit with no word of why.
-import fieldmask { Preset, RecordType, Schema, nested, plain }
+import fieldmask { Preset, Schema }
+import ./schemas { pages }
 import ./world { boxes }
-
-// A page's defaults take three names from the root, and the limit is two.
-pub fn pages() -> Schema {
-  types = [
-    RecordType { name: "Root", fields: [plain("id"), nested("page", "Page")] },
-    RecordType {
-      name: "Page",
-      fields: [plain("total"), nested("items", "Item")],
-      defaults: ["items"],
-    },
-    RecordType { name: "Item", fields: [plain("id")] },
-  ]
-
-  Schema.new(types, "Root", 2, [Preset { record: "Page", name: "lean", selection: "-total" }])
-}
 
 // Returns the standard form, or else the error's message.
 pub fn answer(schema: Schema, text: Str) -> Text {

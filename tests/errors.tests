@@ -1,5 +1,5 @@
 import fieldmask { Member, RecordType, Schema, SelectionError, plain }
-import ./blog { blog, small_blog }
+import ./schemas { blog, small_blog }
 import ./depth { answer }
 
 fn message(text: Str, max_depth: Int = 4) -> Text {

@@ -1,9 +1,10 @@
 import fieldmask { SelectionError }
-import ./blog { blog, standard }
+import ./depth { answer }
+import ./schemas { blog }
 import ./world { boxes }
 
 test "the spec's example" {
-  expect standard("id,author(name),comments(*,-email)")
+  expect answer(blog(), "id,author(name),comments(*,-email)")
     == "id,author(name),comments(text,author(id,name),replies(text,author(id,name)))"
 }
 
@@ -17,13 +18,13 @@ test "an exclusion wins wherever it's written" {
     "author.name,author(-email)",
   )
 
-  expect standard(text) == "author(name)"
+  expect answer(blog(), text) == "author(name)"
 }
 
 test "excluding a record removes all of it, and not just its defaults" {
-  expect standard("id,author(email,posts.body),{each("-author", "-author.*", "-author(**)")}")
+  expect answer(blog(), "id,author(email,posts.body),{each("-author", "-author.*", "-author(**)")}")
     == "id"
-  expect standard("id,author(email,posts.body,-*)") == "id"
+  expect answer(blog(), "id,author(email,posts.body,-*)") == "id"
 }
 
 test "an exclusion applies only at its own path" {
@@ -34,18 +35,18 @@ test "an exclusion applies only at its own path" {
 }
 
 test "a record with nothing but exclusions starts from its defaults" {
-  expect standard("-title") == "id"
-  expect standard("author(-id)") == "author(name)"
-  expect standard("comments(author(-id))") == "comments(author(name))"
-  expect standard("comments(-author.id)") == "comments(text,author(name))"
+  expect answer(blog(), "-title") == "id"
+  expect answer(blog(), "author(-id)") == "author(name)"
+  expect answer(blog(), "comments(author(-id))") == "comments(author(name))"
+  expect answer(blog(), "comments(-author.id)") == "comments(text,author(name))"
 }
 
 test "excluding part of a record doesn't ask for the rest of it" {
-  expect standard(each("-author.id", "-author(id)")) == "id,title"
+  expect answer(blog(), each("-author.id", "-author(id)")) == "id,title"
 }
 
 test "a record with no room under the depth limit can still be excluded" {
-  expect standard("author(*,-posts)", max_depth: 2) == "author(id,name,email)"
+  expect answer(blog(max_depth: 2), "author(*,-posts)") == "author(id,name,email)"
 }
 
 test "a record with only exclusions needs as much room as its bare name does" {
@@ -55,6 +56,6 @@ test "a record with only exclusions needs as much room as its bare name does" {
 }
 
 test "a selection that leaves nothing prints as one that reads back as nothing" {
-  expect standard(each("id,-id", "-*", "**,-**", "author(name,-name)")) == "-*"
+  expect answer(blog(), each("id,-id", "-*", "**,-**", "author(name,-name)")) == "-*"
   expect not blog().parse("author(name,-name)").wants("author")
 }

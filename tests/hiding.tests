@@ -1,6 +1,6 @@
 // A service names its secrets, and takes them away from a mask or looks for them in one.
 import fieldmask { Mask }
-import ./blog { small_blog }
+import ./schemas { small_blog }
 
 fn asked(text: Str) -> Mask { small_blog().parse(text) }
 

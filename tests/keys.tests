@@ -1,37 +1,7 @@
 // A record's key comes along with its other fields.
-import fieldmask {
-  DifferentSchemas, Member, Preset, RecordType, Schema, SchemaError, nested, plain,
-}
-import ./blog { small_blog }
-
-fn keyed_blog(take post_key: Text? = "id", take user_key: Text? = "login") -> Schema {
-  types = [
-    RecordType {
-      name: "Post",
-      fields: [
-        plain("id"),
-        plain("title"),
-        nested("author", "User"),
-        nested("comments", "Comment"),
-      ],
-      defaults: ["title"],
-      key: post_key,
-    },
-    RecordType {
-      name: "User",
-      fields: [plain("name"), plain("email"), plain("login"), nested("manager", "User")],
-      defaults: ["name", "email"],
-      key: user_key,
-    },
-    RecordType {
-      name: "Comment",
-      fields: [plain("id"), plain("text"), nested("author", "User")],
-      defaults: ["text"],
-    },
-  ]
-
-  Schema.new(types, "Post", 3, [Preset { record: "User", name: "contact", selection: "email" }])
-}
+import fieldmask { DifferentSchemas, Member, RecordType, Schema, SchemaError, nested, plain }
+import ./depth { answer }
+import ./schemas { keyed_blog, small_blog }
 
 test "a key has to be a field of its own type" {
   name = each("uid", "id", "Login", "manager.login", "")
@@ -55,34 +25,33 @@ test "schemas whose keys differ are different schemas" {
   expect mask.union(other.parse("**")) fails DifferentSchemas {}
 }
 
-fn standard(text: Str) -> Text { keyed_blog().parse(text).text() }
-
 test "the root and each record on the way down get their keys" {
   mask = keyed_blog().parse("author.name")
   expect mask.text() == "id,author(name,login)"
   expect mask == keyed_blog().parse("id,author(name,login)")
   expect mask.wants("author.login") and not mask.wants("author.email")
-  expect standard("author.manager.name") == "id,author(login,manager(name,login))"
-  expect standard("comments.author.email") == "id,comments(author(email,login))"
+  expect answer(keyed_blog(), "author.manager.name") == "id,author(login,manager(name,login))"
+  expect answer(keyed_blog(), "comments.author.email") == "id,comments(author(email,login))"
 }
 
 test "keys come with defaults, wildcards and presets" {
-  expect standard("") == "id,title"
-  expect standard("*") == "id,title,author(name,email,login),comments(text)"
-  expect standard("author(@contact)") == "id,author(email,login)"
-  expect standard("author(-email)") == "id,author(name,login)"
+  expect answer(keyed_blog(), "") == "id,title"
+  expect answer(keyed_blog(), "*") == "id,title,author(name,email,login),comments(text)"
+  expect answer(keyed_blog(), "author(@contact)") == "id,author(email,login)"
+  expect answer(keyed_blog(), "author(-email)") == "id,author(name,login)"
 }
 
 test "a key doesn't bring in a record that has no wanted fields" {
-  expect standard("title,author(name,-name)") == "id,title"
+  expect answer(keyed_blog(), "title,author(name,-name)") == "id,title"
   expect not keyed_blog().parse("title,author(name,-name)").wants("author")
   expect keyed_blog().parse("title,-title").is_empty()
-  expect standard(each("title,-title", "-title", "author(-name,-email)")) == "-*"
+  expect answer(keyed_blog(), each("title,-title", "-title", "author(-name,-email)")) == "-*"
 }
 
 test "a key that's asked for is a choice like any other" {
-  expect standard("id") == "id"
-  expect standard(each("author.login", "author(*,-name,-email,-manager)")) == "id,author(login)"
+  expect answer(keyed_blog(), "id") == "id"
+  expect answer(keyed_blog(), each("author.login", "author(*,-name,-email,-manager)"))
+    == "id,author(login)"
 }
 
 test "a key is listed, and kept by trimming if the response has it" {
@@ -112,9 +81,10 @@ test "a schema with no keys adds none" {
 test "an exclusion wins over a key, at its own path alone" {
   text = each("author(name,-login)", "-author.login,author.name", "author(-login,-email)")
   expect not keyed_blog().parse(text).wants("author.login")
-  expect standard(text) == "id,author(name,-login)"
-  expect standard("author(-login,manager.name)") == "id,author(-login,manager(name,login))"
-  expect standard(each("title,-id", "-id", "-id,title")) == "-id,title"
+  expect answer(keyed_blog(), text) == "id,author(name,-login)"
+  expect answer(keyed_blog(), "author(-login,manager.name)")
+    == "id,author(-login,manager(name,login))"
+  expect answer(keyed_blog(), each("title,-id", "-id", "-id,title")) == "-id,title"
   expect small_blog().parse("title,-id").text() == "-id,title"
 }
 

@@ -1,40 +1,6 @@
-import fieldmask { Mask, RecordType, Schema, SelectionError, nested, plain }
+import fieldmask { SelectionError, nested, plain }
+import ./schemas { all_nodes, posts, sample_mask }
 import ./world { boxes }
-
-// Users and comments are both recursive, and `meta` is a plain field that may hold an object.
-pub fn posts() -> Schema {
-  post_fields = [
-    plain("id"),
-    plain("title"),
-    plain("meta"),
-    nested("author", "User"),
-    nested("comments", "Comment"),
-  ]
-
-  types = [
-    RecordType { name: "Post", fields: post_fields },
-    RecordType {
-      name: "User",
-      fields: [plain("id"), plain("name"), plain("email"), nested("manager", "User")],
-      defaults: ["id", "name"],
-    },
-    RecordType {
-      name: "Comment",
-      fields: [plain("text"), plain("email"), nested("replies", "Comment")],
-      defaults: ["text"],
-    },
-  ]
-
-  Schema.new(types, "Post", max_depth: 3)
-}
-
-pub fn sample_mask() -> Mask { posts().parse("id,author(name),comments(*,-email)") }
-
-// This stands for about 2^100 paths, and its schema allows a parse no work at all.
-pub fn all_nodes() -> Mask {
-  fields = [plain("id"), nested("l", "Node"), nested("r", "Node")]
-  Schema.new([RecordType { name: "Node", fields }], "Node", 100, max_work: 0).parse("**")
-}
 
 fn listing_error(path: Str) -> Text {
   _ = sample_mask().wanted_fields(path) catch e { return "{e}" }

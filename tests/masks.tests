@@ -1,7 +1,7 @@
 import fieldmask {
   DifferentSchemas, Mask, Member, RecordType, Schema, SelectionError, nested, plain,
 }
-import ./blog { blog, blog_types }
+import ./schemas { blog, blog_types }
 
 fn mask_of(text: Str) -> Mask { blog().parse(text) }
 

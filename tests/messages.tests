@@ -1,7 +1,8 @@
 // Services log these messages and send them back, and a client chooses the names in them.
 import fieldmask { Member, Preset, SelectionError }
 import random
-import ./depth { answer, pages }
+import ./depth { answer }
+import ./schemas { pages }
 import ./world { boxes, pick }
 
 test "an unknown name is cut after 64 characters, and its problem has it whole" {

@@ -1,5 +1,6 @@
 import fieldmask { RecordType, Schema, SelectionError, nested, plain }
-import ./blog { blog, standard }
+import ./depth { answer }
+import ./schemas { blog }
 
 test "paths and groups name the same fields, in any order and any number of times" {
   text = each(
@@ -9,16 +10,16 @@ test "paths and groups name the same fields, in any order and any number of time
     " id ,\n\tauthor ( name , posts . title ) ",
   )
 
-  expect standard(text) == "id,author(name,posts(title))"
+  expect answer(blog(), text) == "id,author(name,posts(title))"
   expect blog().parse(text) == blog().parse("id,author(name,posts(title))")
 }
 
 test "a record with no group means its defaults" {
-  expect standard(each("", " \n")) == "id,title"
-  expect standard("author") == "author(id,name)"
-  expect standard("author,author.email") == "author(id,name,email)"
-  expect standard("comments") == "comments(text,author(id,name))"
-  expect standard("comments.author.email,comments") == "comments(text,author(id,name,email))"
+  expect answer(blog(), each("", " \n")) == "id,title"
+  expect answer(blog(), "author") == "author(id,name)"
+  expect answer(blog(), "author,author.email") == "author(id,name,email)"
+  expect answer(blog(), "comments") == "comments(text,author(id,name))"
+  expect answer(blog(), "comments.author.email,comments") == "comments(text,author(id,name,email))"
 }
 
 test "a type that lists no defaults has its plain fields as defaults" {
@@ -29,7 +30,7 @@ test "a type that lists no defaults has its plain fields as defaults" {
 }
 
 test "defaults stop at the depth limit" {
-  expect standard("comments", max_depth: 2) == "comments(text)"
+  expect answer(blog(max_depth: 2), "comments") == "comments(text)"
 
   fields = [plain("id"), plain("note"), nested("next", "Link")]
   links = Schema.new([RecordType { name: "Link", fields, defaults: ["id", "next"] }], "Link", 3)
@@ -37,9 +38,9 @@ test "defaults stop at the depth limit" {
 }
 
 test "one star names each field, so nested records get their defaults" {
-  expect standard("*") == "id,title,body,author(id,name),comments(text,author(id,name))"
-  expect standard(each("author(*)", "author.*")) == "author(id,name,email,posts(id,title))"
-  expect standard("author(posts.body,*)") == "author(id,name,email,posts(id,title,body))"
+  expect answer(blog(), "*") == "id,title,body,author(id,name),comments(text,author(id,name))"
+  expect answer(blog(), each("author(*)", "author.*")) == "author(id,name,email,posts(id,title))"
+  expect answer(blog(), "author(posts.body,*)") == "author(id,name,email,posts(id,title,body))"
 }
 
 test "two stars name everything, down to the depth limit" {
@@ -47,27 +48,27 @@ test "two stars name everything, down to the depth limit" {
   expect mask.wants("comments.replies.author.email")
   expect not mask.wants(each("id", "comments.replies.author.posts"))
   expect mask.text() == "comments(**)"
-  expect standard("**,id,author.name", max_depth: 100) == "**"
+  expect answer(blog(max_depth: 100), "**,id,author.name") == "**"
 }
 
 test "wildcards pass over records that the depth limit leaves no room for" {
-  expect standard(each("*", "**"), max_depth: 1) == "id,title,body"
-  expect standard(each("author.*", "author.**"), max_depth: 2) == "author(id,name,email)"
+  expect answer(blog(max_depth: 1), each("*", "**")) == "id,title,body"
+  expect answer(blog(max_depth: 2), each("author.*", "author.**")) == "author(id,name,email)"
 }
 
 test "a wildcard and the fields that it stands for print identically" {
   text =
     each("**", "*,author.*,comments.*", "id,title,body,author(id,name,email),comments(email,text)")
-  expect standard(text, max_depth: 2) == "**"
+  expect answer(blog(max_depth: 2), text) == "**"
 }
 
 test "only the whitespace that's skipped between names makes a selection blank" {
-  expect standard(" \t\n\u{c}\r") == "id,title"
-  expect standard("\u{b}") fails SelectionError { problem: :expected_field, offset: 0, .. }
+  expect answer(blog(), " \t\n\u{c}\r") == "id,title"
+  expect blog().parse("\u{b}") fails SelectionError { problem: :expected_field, offset: 0, .. }
 
   // These look blank, but a field can have any of them as its name.
   name = each("\u{a0}", "\u{200b}", "\u{feff}")
-  expect standard(name) fails SelectionError { problem: :unknown_field(_), offset: 0, .. }
+  expect blog().parse(name) fails SelectionError { problem: :unknown_field(_), offset: 0, .. }
 
   fields = [plain("id"), plain(name)]
   odd = Schema.new([RecordType { name: "Odd", fields, defaults: ["id"] }], "Odd", 1)

@@ -1,38 +1,37 @@
 import fieldmask { Member, Preset, Schema, SelectionError }
-import ./blog { blog_types }
+import ./depth { answer }
+import ./schemas { blog_types }
 
 fn with_presets(presets: [(Str, Str, Str)], max_depth: Int = 4) -> Schema {
   declared = presets.map(((record, name, selection)) => Preset { record, name, selection })
   Schema.new(blog_types(), "Post", max_depth, declared)
 }
 
-fn standard(text: Str) -> Text {
-  schema = with_presets([
+fn cards() -> Schema {
+  with_presets([
     ("User", "card", "name,email"),
     ("User", "private", "email,posts"),
     ("User", "safe", "-@private"),
     ("Post", "card", "title,author(@card)"),
     ("Post", "thread", "id,comments(text,replies(text,replies.text))"),
   ])
-
-  schema.parse(text).text()
 }
 
 test "a preset stands for its selection, in the type that declares it" {
-  expect standard("@card") == "title,author(name,email)"
-  expect standard(each("id,author(@card)", "author.@card,id")) == "id,author(name,email)"
-  expect standard("@card,-author.email,body") == "title,body,author(name)"
+  expect answer(cards(), "@card") == "title,author(name,email)"
+  expect answer(cards(), each("id,author(@card)", "author.@card,id")) == "id,author(name,email)"
+  expect answer(cards(), "@card,-author.email,body") == "title,body,author(name)"
 }
 
 test "an exclusion in a preset wins too" {
-  expect standard(each("author(email,name,@safe)", "author.@safe,author(name,email)"))
+  expect answer(cards(), each("author(email,name,@safe)", "author.@safe,author(name,email)"))
     == "author(name)"
-  expect standard("author(@safe)") == "author(id,name)"
+  expect answer(cards(), "author(@safe)") == "author(id,name)"
 }
 
 test "a preset can be excluded, unless it has exclusions" {
-  expect standard("author(**,-@private)") == "author(id,name)"
-  expect standard("id,-author(@safe)") fails SelectionError {
+  expect answer(cards(), "author(**,-@private)") == "author(id,name)"
+  expect cards().parse("id,-author(@safe)") fails SelectionError {
     problem: :nested_exclusion,
     offset: 11,
     ..,
@@ -40,8 +39,8 @@ test "a preset can be excluded, unless it has exclusions" {
 }
 
 test "a preset stops at the depth limit" {
-  expect standard("author.posts.@thread") == "author(posts(id,comments(text)))"
-  expect standard("author.posts.author.posts.@card") fails SelectionError {
+  expect answer(cards(), "author.posts.@thread") == "author(posts(id,comments(text)))"
+  expect cards().parse("author.posts.author.posts.@card") fails SelectionError {
     problem: :too_deep(4),
     offset: 26,
     ..,
@@ -49,19 +48,19 @@ test "a preset stops at the depth limit" {
 }
 
 test "an unknown preset is an error at its sign" {
-  expect standard("author(id, @thread)") fails SelectionError {
+  expect cards().parse("author(id, @thread)") fails SelectionError {
     problem: :unknown_preset(Member { record: "User", name: "thread" }),
     offset: 11,
     ..,
   }
 
-  expect standard(each("@", "@ card")) fails SelectionError {
+  expect cards().parse(each("@", "@ card")) fails SelectionError {
     problem: :unknown_preset(_),
     offset: 0,
     ..,
   }
 
-  expect standard("@card(id)") fails SelectionError { problem: :expected_comma, offset: 5, .. }
+  expect cards().parse("@card(id)") fails SelectionError { problem: :expected_comma, offset: 5, .. }
 }
 
 fn refusal(presets: [(Str, Str, Str)]) -> Text {

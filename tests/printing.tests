@@ -1,9 +1,8 @@
 // Printing within a limit. test/runaway.stet checks that a refusal comes promptly.
 import fieldmask { Mask, RecordType, Schema, TextTooLong, plain }
 import random
-import ./blog { small_blog }
-import ./doubling { wide }
 import ./model { draw_sample }
+import ./schemas { plain_fields, small_blog, wide }
 import ./syntax { draw_services }
 
 fn within(mask: Mask, max_bytes: Size) -> Text {
@@ -29,7 +28,7 @@ test "the limit counts bytes, and not characters" {
 }
 
 test "a short request that would print as a gigabyte is refused" {
-  schema = wide()
+  schema = wide(plain_fields(1000), "*", 15)
   expect within(schema.parse("@p11"), 1_000_000) == "refused"
   expect within(schema.parse("l.x"), 1_000_000) == "l(x)"
 }

@@ -1,6 +1,6 @@
 // What a saved rule means once the schema has grown. README.md's advice rests on these.
 import fieldmask { Schema }
-import ./blog { small_blog }
+import ./schemas { small_blog }
 
 fn with_password() -> Schema { small_blog(more_user_fields: ["password"]) }
 

@@ -1,13 +1,8 @@
 import fieldmask { Mask, RecordType, ResponseError, Schema, SelectionError, nested, plain }
-import ./listing { all_nodes, posts, sample_mask }
-
-const post = `{"title":"Tides","id":7,"token":"s3",`
-  + `"author":{"id":1,"name":"Ann","email":"a@x","manager":null},`
-  + `"comments":[{"text":"Hi","email":"b@x","replies":[{"text":"Yo","replies":[{"text":"Deep"}]}]},`
-  + `{"email":"c@x"}]}`
+import ./schemas { all_nodes, posts, sample_mask, sample_post }
 
 // Returns the trimmed response, or else the error's message.
-pub fn trimmed(mask: Mask, response: Str, path: Str = "") -> Text {
+fn trimmed(mask: Mask, response: Str, path: Str = "") -> Text {
   mask.trim(response, path) catch e { "{e}" }
 }
 
@@ -16,15 +11,15 @@ fn trimmed_by(selection: Str, response: Str) -> Text { trimmed(posts().parse(sel
 fn in_lists(levels: Int, inner: Str) -> Text { "[".repeat(levels) + inner + "]".repeat(levels) }
 
 test "an object keeps just its wanted members, in the order they came" {
-  expect sample_mask().trim(post)
+  expect sample_mask().trim(sample_post)
     == `{"id":7,"author":{"name":"Ann"},"comments":[{"text":"Hi","replies":[{"text":"Yo"}]},{}]}`
-  expect trimmed_by("", post) == `{"title":"Tides","id":7}`
-  expect trimmed_by("id,comments(text,-text)", post) == `{"id":7}`
-  expect trimmed_by("-*", post) == `{}`
+  expect trimmed_by("", sample_post) == `{"title":"Tides","id":7}`
+  expect trimmed_by("id,comments(text,-text)", sample_post) == `{"id":7}`
+  expect trimmed_by("-*", sample_post) == `{}`
 }
 
 test "** drops what's undeclared or past the depth limit" {
-  expect trimmed_by("**", post)
+  expect trimmed_by("**", sample_post)
     == `{"title":"Tides","id":7,`
       + `"author":{"id":1,"name":"Ann","email":"a@x","manager":null},`
       + `"comments":[{"text":"Hi","email":"b@x","replies":[{"text":"Yo"}]},{"email":"c@x"}]}`
@@ -35,7 +30,7 @@ test "** drops what's undeclared or past the depth limit" {
 test "a combined mask trims the original and a trimmed response alike" {
   mask = posts().parse("title,author(*)").intersect(posts().parse("**,-author.email"))
   expected = `{"title":"Tides","author":{"id":1,"name":"Ann","manager":null}}`
-  expect mask.trim(each(post, trimmed_by("**", post), expected)) == expected
+  expect mask.trim(each(sample_post, trimmed_by("**", sample_post), expected)) == expected
 }
 
 test "lists, nulls and plain values are kept as they are, without whitespace" {
