@@ -2,7 +2,6 @@
 // the package to accept it with just that limit. It does the same for a preset and `max_expansion`.
 import fieldmask { Member, RecordType, Schema, SchemaError, SelectionError }
 import random
-import ./expansion { has_only_defaults }
 import ./model { draw_accepted }
 import ./syntax { Item, Place, Service, as_exclusions, draw_services, terms_in, text_of }
 import ./world { World, is_default }
@@ -66,7 +65,7 @@ fn Side.inclusions(self, world: World, place: Place, is_filled_in: Bool) -> Int 
     or @bare.has(place.path)
     or not declared.fields.any(field => @paths.has(place.path + [field.name]))
   is_whole =
-    has_defaults and not has_star and has_only_defaults(world, place.record, world.types.size)
+    has_defaults and not has_star and world.has_only_defaults(place.record, world.types.size)
   if is_whole or @stars.has(place.path) { return 0 }
 
   var total = 0

@@ -1,13 +1,8 @@
 // A record that a client names mustn't be lost to the depth limit with no word of why.
-import fieldmask { Preset, Schema }
+import fieldmask { Preset }
+import ./helpers { answer }
 import ./schemas { pages }
 import ./world { boxes }
-
-// Returns the standard form, or else the error's message.
-pub fn answer(schema: Schema, text: Str) -> Text {
-  mask = schema.parse(text) catch e { return "{e}" }
-  mask.text()
-}
 
 test "a record with only exclusions is an error if its defaults have no room" {
   expect answer(pages(), each("id,page", "id,page(-total)"))

@@ -1,14 +1,10 @@
 // Schemas whose presets double in size at each step.
-import fieldmask { Preset, Schema, SchemaError }
+import fieldmask { Preset, Schema }
+import ./helpers { refusal }
 import ./schemas { doubling, doubling_presets, node }
 
 fn limited(presets: [Preset], max_expansion: Size, max_work: Size = 1_000_000) -> Schema {
   Schema.new([node()], "Node", 100, presets, max_expansion, max_work)
-}
-
-fn refusal(make: fn() -> Schema fails SchemaError) -> Text {
-  _ = make() catch e { return "{e}" }
-  "accepted"
 }
 
 test "presets may double until one's uses of others count for more than 100,000" {

@@ -1,11 +1,6 @@
 import fieldmask { Member, RecordType, Schema, SelectionError, plain }
+import ./helpers { answer }
 import ./schemas { blog, small_blog }
-import ./depth { answer }
-
-fn message(text: Str, max_depth: Int = 4) -> Text {
-  mask = blog(max_depth).parse(text) catch e { return "{e}" }
-  "accepted as {mask}"
-}
 
 test "an unknown field is an error at its name" {
   expect blog().parse("id,author(nmae)") fails SelectionError {
@@ -15,48 +10,50 @@ test "an unknown field is an error at its name" {
     column: 11,
   }
 
-  expect message("name") == "column 1: Post has no field 'name'"
-  expect message("ID") == "column 1: Post has no field 'ID'"
-  expect message("comments.author. title") == "column 18: User has no field 'title'"
-  expect message("id,\n  titel,(") == "line 2, column 3: Post has no field 'titel'"
+  expect answer(blog(), "name") == "column 1: Post has no field 'name'"
+  expect answer(blog(), "ID") == "column 1: Post has no field 'ID'"
+  expect answer(blog(), "comments.author. title") == "column 18: User has no field 'title'"
+  expect answer(blog(), "id,\n  titel,(") == "line 2, column 3: Post has no field 'titel'"
 }
 
 test "a group or a path under a plain field is an error where it opens" {
-  expect message("id,title(x)") == "column 9: 'title' in Post has no fields inside it"
-  expect message("author.name ()") == "column 13: 'name' in User has no fields inside it"
-  expect message("id.id") == "column 3: 'id' in Post has no fields inside it"
+  expect answer(blog(), "id,title(x)") == "column 9: 'title' in Post has no fields inside it"
+  expect answer(blog(), "author.name ()") == "column 13: 'name' in User has no fields inside it"
+  expect answer(blog(), "id.id") == "column 3: 'id' in Post has no fields inside it"
 }
 
 test "a name past the depth limit is an error" {
-  expect message("author.posts.id", 3) == "accepted as author(posts(id))"
-  expect message("author.posts.id", 2) == "column 14: this goes past the depth limit of 2"
-  expect message("author.*", 1) == "column 8: this goes past the depth limit of 1"
-  expect message("author(posts)", 2) == "column 8: this goes past the depth limit of 2"
+  expect answer(blog(max_depth: 3), "author.posts.id") == "author(posts(id))"
+  expect answer(blog(max_depth: 2), "author.posts.id")
+    == "column 14: this goes past the depth limit of 2"
+  expect answer(blog(max_depth: 1), "author.*") == "column 8: this goes past the depth limit of 1"
+  expect answer(blog(max_depth: 2), "author(posts)")
+    == "column 8: this goes past the depth limit of 2"
 }
 
-test message {
-  "-", 4                => "column 2: expected a field"
-  "--id", 4             => "column 2: expected a field"
-  "author.-name", 4     => "column 8: expected a field"
-  "-titel", 4           => "column 2: Post has no field 'titel'"
-  "-id(x)", 4           => "column 4: 'id' in Post has no fields inside it"
-  "-author.posts.id", 2 => "column 15: this goes past the depth limit of 2"
-  "-author(*,-name)", 4 => "column 11: an exclusion can't be inside another"
-  "*(id)", 4            => "column 2: expected a comma"
-  "***", 4              => "column 3: expected a comma"
-  "ti*", 4              => "column 1: Post has no field 'ti'"
-  ",id", 4              => "column 1: expected a field"
-  "id,", 4              => "column 4: expected a field"
-  "id,,title", 4        => "column 4: expected a field"
-  "author()", 4         => "column 8: expected a field"
-  "author.", 4          => "column 8: expected a field"
-  "author.(id)", 4      => "column 8: expected a field"
-  "id title", 4         => "column 4: expected a comma"
-  "id\0", 4             => "column 3: expected a comma"
-  "author(id name)", 4  => "column 11: expected a comma"
-  "author(id).name", 4  => "column 11: expected a comma"
-  "author(posts(id)", 4 => "column 7: this '(' is never closed"
-  "author(id))", 4      => "column 11: this ')' closes nothing"
+test answer {
+  blog(), "-"                 => "column 2: expected a field"
+  blog(), "--id"              => "column 2: expected a field"
+  blog(), "author.-name"      => "column 8: expected a field"
+  blog(), "-titel"            => "column 2: Post has no field 'titel'"
+  blog(), "-id(x)"            => "column 4: 'id' in Post has no fields inside it"
+  blog(2), "-author.posts.id" => "column 15: this goes past the depth limit of 2"
+  blog(), "-author(*,-name)"  => "column 11: an exclusion can't be inside another"
+  blog(), "*(id)"             => "column 2: expected a comma"
+  blog(), "***"               => "column 3: expected a comma"
+  blog(), "ti*"               => "column 1: Post has no field 'ti'"
+  blog(), ",id"               => "column 1: expected a field"
+  blog(), "id,"               => "column 4: expected a field"
+  blog(), "id,,title"         => "column 4: expected a field"
+  blog(), "author()"          => "column 8: expected a field"
+  blog(), "author."           => "column 8: expected a field"
+  blog(), "author.(id)"       => "column 8: expected a field"
+  blog(), "id title"          => "column 4: expected a comma"
+  blog(), "id\0"              => "column 3: expected a comma"
+  blog(), "author(id name)"   => "column 11: expected a comma"
+  blog(), "author(id).name"   => "column 11: expected a comma"
+  blog(), "author(posts(id)"  => "column 7: this '(' is never closed"
+  blog(), "author(id))"       => "column 11: this ')' closes nothing"
 }
 
 test "a missing field is reported ahead of the group that it leaves unclosed" {

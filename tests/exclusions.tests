@@ -1,5 +1,5 @@
 import fieldmask { SelectionError }
-import ./depth { answer }
+import ./helpers { answer }
 import ./schemas { blog }
 import ./world { boxes }
 

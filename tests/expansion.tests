@@ -73,18 +73,9 @@ test "under any schema that's accepted, one name or star gives a mask of a sane 
   }
 }
 
-// Returns whether every field within `steps` of a record is a default.
-pub fn has_only_defaults(world: World, record: Str, steps: Int) -> Bool {
-  declared = world.record(record)
-  steps == 0 or declared.fields.all(field => {
-    is_default(declared, field)
-      and (field.record is not some(inner) or has_only_defaults(world, inner, steps - 1))
-  })
-}
-
 // Writes out the defaults of the record at `path`, and counts the fields of each record on the way.
 fn expansion(world: World, record: Str, path: [Text]) -> Int {
-  if has_only_defaults(world, record, steps: world.types.size) { return 0 }
+  if world.has_only_defaults(record, steps: world.types.size) { return 0 }
 
   declared = world.record(record)
   declared.fields.sum(field => {

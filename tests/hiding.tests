@@ -1,5 +1,6 @@
 // A service names its secrets, and takes them away from a mask or looks for them in one.
 import fieldmask { Mask }
+import ./helpers { refusal }
 import ./schemas { small_blog }
 
 fn asked(text: Str) -> Mask { small_blog().parse(text) }
@@ -27,16 +28,11 @@ test "a request overlaps hidden fields only if it wants one of them" {
 
 test "blank text hides nothing" { expect hidden(each("", " \n")).text() == "-*" }
 
-fn refusal(text: Str) -> Text {
-  _ = hidden(text) catch e { return "{e}" }
-  "accepted"
-}
-
 test "fields to hide are refused as exclusions are, at positions in their own text" {
-  expect refusal(each("author(-name)", "author.@anon"))
+  expect refusal(() => hidden(each("author(-name)", "author.@anon")))
     == "column 8: an exclusion can't be inside another"
-  expect refusal("-title") == "column 1: an exclusion can't be inside another"
-  expect refusal("title,nmae") == "column 7: Post has no field 'nmae'"
+  expect refusal(() => hidden("-title")) == "column 1: an exclusion can't be inside another"
+  expect refusal(() => hidden("title,nmae")) == "column 7: Post has no field 'nmae'"
 }
 
 test "an ordinary mask that's taken away still has its keys, and just its record's defaults" {

@@ -1,6 +1,6 @@
 // A record's key comes along with its other fields.
 import fieldmask { DifferentSchemas, Member, RecordType, Schema, SchemaError, nested, plain }
-import ./depth { answer }
+import ./helpers { answer }
 import ./schemas { keyed_blog, small_blog }
 
 test "a key has to be a field of its own type" {

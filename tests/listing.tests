@@ -1,11 +1,7 @@
 import fieldmask { SelectionError, nested, plain }
+import ./helpers { refusal }
 import ./schemas { all_nodes, posts, sample_mask }
 import ./world { boxes }
-
-fn listing_error(path: Str) -> Text {
-  _ = sample_mask().wanted_fields(path) catch e { return "{e}" }
-  "listed"
-}
 
 test "a record's wanted fields are listed in declared order, with their types" {
   root = [plain("id"), nested("author", "User"), nested("comments", "Comment")]
@@ -29,12 +25,16 @@ test "a record that the depth limit has no room for isn't listed" {
   expect boxes(2).schema().parse("b,pair.x").wanted_fields() == [plain("b"), nested("pair", "pair")]
 }
 
-test listing_error {
-  "author.nmae"                  => "column 8: User has no field 'nmae'"
-  "author.name"                  => "column 8: 'name' in User has no fields inside it"
-  "author . name "               => "column 10: 'name' in User has no fields inside it"
-  "id"                           => "column 1: 'id' in Post has no fields inside it"
-  "author.manager.manager.email" => "column 24: 'email' in User has no fields inside it"
+test "a path that isn't a record's is an error at the name that's at fault" {
+  mask = sample_mask()
+  expect refusal(() => mask.wanted_fields("author.nmae")) == "column 8: User has no field 'nmae'"
+  expect refusal(() => mask.wanted_fields("author.name"))
+    == "column 8: 'name' in User has no fields inside it"
+  expect refusal(() => mask.wanted_fields("author . name "))
+    == "column 10: 'name' in User has no fields inside it"
+  expect refusal(() => mask.wanted_fields("id")) == "column 1: 'id' in Post has no fields inside it"
+  expect refusal(() => mask.wanted_fields("author.manager.manager.email"))
+    == "column 24: 'email' in User has no fields inside it"
 }
 
 test "a bad path fails as it does for wants" {

@@ -1,7 +1,7 @@
 // Services log these messages and send them back, and a client chooses the names in them.
 import fieldmask { Member, Preset, SelectionError }
 import random
-import ./depth { answer }
+import ./helpers { answer }
 import ./schemas { pages }
 import ./world { boxes, pick }
 

@@ -1,5 +1,5 @@
 import fieldmask { RecordType, Schema, SelectionError, nested, plain }
-import ./depth { answer }
+import ./helpers { answer }
 import ./schemas { blog }
 
 test "paths and groups name the same fields, in any order and any number of times" {

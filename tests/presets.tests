@@ -1,5 +1,5 @@
 import fieldmask { Member, Preset, Schema, SelectionError }
-import ./depth { answer }
+import ./helpers { answer, refusal }
 import ./schemas { blog_types }
 
 fn with_presets(presets: [(Str, Str, Str)], max_depth: Int = 4) -> Schema {
@@ -63,20 +63,18 @@ test "an unknown preset is an error at its sign" {
   expect cards().parse("@card(id)") fails SelectionError { problem: :expected_comma, offset: 5, .. }
 }
 
-fn refusal(presets: [(Str, Str, Str)]) -> Text {
-  _ = with_presets(presets) catch e { return "{e}" }
-  "accepted"
-}
-
 test "presets are checked when they're declared" {
-  expect refusal([("Page", "a", "id")]) == "the type Page isn't declared"
-  expect refusal([("Post", "@a", "id")]) == "'@a' in Post can't be written in a selection"
-  expect refusal([("Post", "a", "id"), ("Post", "a", "id")]) == "'a' is declared twice in Post"
-  expect refusal([("Post", "a", "")]) == "in the preset @a of Post, column 1: expected a field"
-  expect refusal([("User", "a", "id,title")])
+  expect refusal(() => with_presets([("Page", "a", "id")])) == "the type Page isn't declared"
+  expect refusal(() => with_presets([("Post", "@a", "id")]))
+    == "'@a' in Post can't be written in a selection"
+  expect refusal(() => with_presets([("Post", "a", "id"), ("Post", "a", "id")]))
+    == "'a' is declared twice in Post"
+  expect refusal(() => with_presets([("Post", "a", "")]))
+    == "in the preset @a of Post, column 1: expected a field"
+  expect refusal(() => with_presets([("User", "a", "id,title")]))
     == "in the preset @a of User, column 4: User has no field 'title'"
 
-  expect refusal([("Post", "a", "@a")])
+  expect refusal(() => with_presets([("Post", "a", "@a")]))
     == "in the preset @a of Post, column 1: Post has no preset '@a'"
 }
 

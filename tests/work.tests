@@ -1,6 +1,6 @@
 // A short request mustn't have more than `max_work` fields written out for it.
 import fieldmask { Preset, RecordType, Schema, nested, plain }
-import ./depth { answer }
+import ./helpers { answer }
 
 const too_large = "column 1: this selection is too large"
 

@@ -47,6 +47,15 @@ pub fn is_default(record: RecordType, field: Field) -> Bool {
   if record.defaults is some(names) { names.has(field.name) } else { field.record is none }
 }
 
+// Returns whether every field within `steps` of a record is a default.
+pub fn World.has_only_defaults(self, record: Str, steps: Int) -> Bool {
+  declared = @record(record)
+  steps == 0 or declared.fields.all(field => {
+    is_default(declared, field)
+      and (field.record is not some(inner) or @has_only_defaults(inner, steps - 1))
+  })
+}
+
 // Every type's defaults have to reach a plain field, and the root's have to within the depth limit.
 fn World.is_valid(self) -> Bool {
   roomy = World { ..self, max_depth: @types.size }
