@@ -23,3 +23,12 @@ test "the limit on a preset's uses is max_expansion, and not max_work" {
 test "names that a preset spells out count nothing" {
   expect limited(doubling_presets("{"l.".repeat(49)}x", 0), 19) succeeds
 }
+
+test "a preset counts for the uses in its own text, however large it comes out" {
+  presets = doubling_presets("x", 3)
+  schema = limited(presets + [Preset { record: "Node", name: "q", selection: "l.@p2,r.@p2" }], 20)
+  expect schema.parse("@q") == schema.parse("@p3")
+  expect refusal(
+    () => limited(presets + [Preset { record: "Node", name: "q", selection: "@p3" }], 20)
+  ) == "the presets in @q of Node expand past max_expansion, 20 fields"
+}
