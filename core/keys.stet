@@ -1,12 +1,12 @@
 // Adds to a set of fields the key of each record that it has a part of.
 part key_proofs
 
-import ./layout { Layout, Scope }
+import ./layout { Layout, Scope, SlotCounter }
 import ./paths {
   FieldPath, Step, below, contains, ends_in_key, fit_fields, has_room, is_plain_path, record_of,
   shape_of,
 }
-import ./tree { Tree, child_of, fits }
+import ./tree { Tree, child_of, fits, push_child }
 
 // Returns the root's wanted fields with their keys, apart from keys that are in `excluded`.
 pub fn with_keys(take wanted: Tree, excluded: Tree, layout: Layout) -> Tree {
@@ -35,15 +35,13 @@ fn with_keys_in(wanted: Tree, excluded: Tree, layout: Layout, scope: Scope) -> T
     return wanted
   }
 
-  var children = List<Tree>()
+  var children = List<Tree>(), slots = SlotCounter {}
   for at, field in layout.record(scope).fields {
     invariant fit_fields(children, layout, scope, at)
     invariant children_add_keys(children, at, wanted, excluded, layout, scope)
 
-    if not scope.has_room_for(field) { continue }
-
+    slot = slots.next(field, scope) else continue
     proof paths.field_has_slot(layout, scope, at, layout.fields_in(scope).size)
-    slot = children.size
     child: Tree = if scope.inside(field) is some(inside) {
       with_keys_in(wanted.child(slot), excluded.child(slot), layout, inside)
     } else if field.is_key and excluded.child(slot) is :nothing {
@@ -52,7 +50,7 @@ fn with_keys_in(wanted: Tree, excluded: Tree, layout: Layout, scope: Scope) -> T
       wanted.child(slot)
     }
 
-    children.push(child)
+    push_child(edit children, slot, child)
   }
 
   spec keyed = children

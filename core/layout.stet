@@ -1,5 +1,5 @@
 // A service's record types, checked and linked to each other.
-part layout_rules, signature_proofs
+part slots, layout_rules, signature_proofs
 
 import ./declaration { Levels, RecordType, SchemaError, highest_max_depth, is_name }
 import ./problem { Member }
@@ -329,38 +329,6 @@ pub fn Layout.flat_names(self, scope: Scope) -> Str? {
   outline = @outlines[Int(scope.record)]
   if outline.nested_depth is some(depth) and depth <= scope.levels { return none }
   outline.plain_names
-}
-
-// Whether a field has anything to select here. A Tree has a child for just the fields that do.
-pub fn Scope.has_room_for(self, field: Field) -> Bool { field.depth <= @levels }
-
-// Returns which of a Tree's children stands for the field that was declared at this position.
-pub fn Layout.slot(self, scope: Scope, at: Size) -> Size? {
-  proved require at < @fields_in(scope).size
-
-  fields = @record(scope).fields
-  if not scope.has_room_for(fields[at]) { return none }
-  fields[..at].count(field => scope.has_room_for(field))
-}
-
-// Returns the slot of each of this scope's fields, in one pass.
-pub fn Layout.slots(self, scope: Scope) -> List<Size?> {
-  proved require @has(scope)
-  claim result.size == @fields_in(scope).size and @are_slots(result, scope)
-
-  var slots = List<Size?>(), next = 0
-  for at, field in @record(scope).fields {
-    invariant slots.size == at and next == @slots_before(scope, at) and @are_slots(slots, scope)
-
-    if scope.has_room_for(field) {
-      slots.push(next)
-      next += 1
-    } else {
-      slots.push(none)
-    }
-  }
-
-  slots
 }
 
 // Returns the scope inside one of this scope's fields, or none if that's a plain field. Past the

@@ -11,22 +11,6 @@ pub spec fn Layout.fields_in(self, scope: Scope) -> [Field] {
   if @has(scope) { @records[Int(scope.record)].fields } else { [] }
 }
 
-// How many of the fields before this position have a child in a Tree.
-pub spec fn Layout.slots_before(self, scope: Scope, at: Int) -> Int {
-  claim 0 <= result <= max(at, 0)
-
-  fields = @fields_in(scope)
-  if 0 <= at <= fields.size { fields[..at].count(field => scope.has_room_for(field)) } else { 0 }
-}
-
-// Whether these are the slots of a scope's first fields.
-pub spec fn Layout.are_slots(self, slots: [Size?], scope: Scope) -> Bool {
-  slots.size <= @fields_in(scope).size and every at, found in slots {
-    (found is not none) == scope.has_room_for(@fields_in(scope)[at])
-      and (found is not some(slot) or slot == @slots_before(scope, at))
-  }
-}
-
 // Whether the layout has the types, fields, defaults and keys that were declared, and no others.
 pub spec fn Layout.is_declared_by(self, types: [RecordType], root: Str, max_depth: Int) -> Bool {
   @records.size == types.size

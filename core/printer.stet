@@ -1,5 +1,5 @@
 // Writes a set of fields in the standard form.
-import ./layout { Layout, Scope }
+import ./layout { Layout, Scope, SlotCounter }
 import ./paths { field_has_slot, shape_of }
 import ./tree { Tree, fits }
 
@@ -46,13 +46,13 @@ fn Printer.fields(edit self, tree: Tree, layout: Layout, scope: Scope) fails Tex
 
   fields = layout.record(scope).fields
   start = @out.size
-  var slot = 0
+  var slots = SlotCounter {}
   for at, field in fields {
-    if not scope.has_room_for(field) { continue }
+    invariant slots.count == layout.slots_before(scope, at)
 
+    slot = slots.next(field, scope) else continue
     proof field_has_slot(layout, scope, at, fields.size)
     child = tree.child(slot)
-    slot += 1
     if child is :nothing and not field.is_key { continue }
 
     if @out.size > start { @add(",") }

@@ -3,7 +3,7 @@ part selection_rules, selection_proofs, naming_proofs
 
 import ./declaration { Levels }
 import ./keys { with_keys }
-import ./layout { Field, Layout, Scope }
+import ./layout { Field, Layout, Scope, SlotCounter }
 import ./meaning
 import ./notation { Term }
 import ./paths {
@@ -11,7 +11,7 @@ import ./paths {
   has_room, has_room_for_defaults, is_plain_path, record_of, shape_of, whole_tree,
 }
 import ./problem { SelectionError }
-import ./tree { Tree, child_of, combine, fits }
+import ./tree { Tree, child_of, combine, fits, push_child }
 import ./work { Budget }
 
 // Exclusions are kept apart until the end, so it can't matter where they were written.
@@ -246,11 +246,11 @@ fn Picks.to_include(
     return :everything
   }
 
-  var children = List<Tree>()
+  var children = List<Tree>(), slots = SlotCounter {}
   for at, field in layout.record(scope).fields {
     invariant fit_fields(children, layout, scope, at)
 
-    if not scope.has_room_for(field) { continue }
+    slot = slots.next(field, scope) else continue
 
     is_covered = extent is :each_field or (extent is :defaults and field.is_default)
     if is_covered or not @is_spelled_out(layout, scope) { budget.spend(1) }
@@ -265,7 +265,7 @@ fn Picks.to_include(
     }
 
     proof included_child(child, at, self, inherited is :defaults, layout, scope)
-    children.push(child)
+    push_child(edit children, slot, child)
   }
 
   proof record_of_children(children, self, side, layout, scope)
@@ -284,11 +284,11 @@ fn Picks.to_exclude(self, layout: Layout, scope: Scope, edit budget: Budget) -> 
   if @extent is not :unnamed { return :everything }
   if @fields.is_empty() { return :nothing }
 
-  var children = List<Tree>()
+  var children = List<Tree>(), slots = SlotCounter {}
   for at, field in layout.record(scope).fields {
     invariant fit_fields(children, layout, scope, at)
 
-    if not scope.has_room_for(field) { continue }
+    slot = slots.next(field, scope) else continue
     if not @is_spelled_out(layout, scope) { budget.spend(1) }
 
     child: Tree = if @fields.get(at) is some(inner) {
@@ -302,7 +302,7 @@ fn Picks.to_exclude(self, layout: Layout, scope: Scope, edit budget: Budget) -> 
     }
 
     proof excluded_child(child, at, self, layout, scope)
-    children.push(child)
+    push_child(edit children, slot, child)
   }
 
   proof record_of_children(children, self, :exclusion, layout, scope)

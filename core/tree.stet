@@ -1,5 +1,5 @@
-// A set of fields, with one representation for each set. A Tree knows fields only by position, and
-// leaves their names and types to the schema.
+// A set of fields, with one representation for each set. A Tree knows fields only by slot, which
+// slots.stet explains, and leaves their names and types to the schema.
 part tree_proofs
 
 import ./declaration { Levels, highest_max_depth }
@@ -8,7 +8,7 @@ import ./declaration { Levels, highest_max_depth }
 // keeps "all of a recursive type" small, however many paths it stands for.
 pub type Tree = nothing | everything | mixed(Mixed)
 
-// A record of which only a part is in the set. It has a child for each field.
+// A record of which only a part is in the set. It has a child for each slot.
 pub type Mixed { pub readonly children: List<Tree> }
   claim any child in @children { child is not :nothing }
   claim any child in @children { child is not :everything }
@@ -26,6 +26,13 @@ pub fn Tree.of(take children: List<Tree>) -> Tree {
   if children.all(child => child is :nothing) { return :nothing }
   if children.all(child => child is :everything) { return :everything }
   :mixed(Mixed { children })
+}
+
+// Adds the next of the children that `Tree.of` takes. The caller proves that it lands in its slot.
+pub fn push_child(edit children: List<Tree>, slot: Size, take child: Tree) {
+  proved require slot == children.size
+
+  children.push(child)
 }
 
 // Returns whether the set has the plain field at this path, or some part of the record there.

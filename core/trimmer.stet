@@ -1,6 +1,6 @@
 // Writes out just the wanted parts of a JSON response.
 import json { Items, Members, Node }
-import ./layout { Layout, Scope }
+import ./layout { Layout, SlotCache }
 import ./paths { Step }
 import ./trimming { Job }
 import ./view { View }
@@ -51,7 +51,7 @@ pub fn trim(response: Str, start: View, layout: Layout) -> Text fails ResponseEr
     }
   }
 
-  var trimmer = Trimmer { layout }
+  var trimmer = Trimmer { layout, slots: SlotCache.new(layout) }
   trimmer.records(document.root(), start, max_nesting) catch e {
     fail ResponseError.expected_record(e.place.trim_prefix("."))
   }
@@ -62,28 +62,8 @@ pub fn trim(response: Str, start: View, layout: Layout) -> Text fails ResponseEr
 // Each list and object that this passes up through puts its own step, `[2]` or `.name`, in front.
 type NotARecord { place: Text = "" }
 
-type Trimmer {
-  layout: read Layout,
-  out: Text = "",
-  // The slots of each scope that's been met. Counting them for each member would take the square of
-  // a record's width.
-  slots: Map<Scope, List<Size?>> = Map(),
-}
-  claim every scope, known in @slots {
-    known.size == @layout.fields_in(scope).size and @layout.are_slots(known, scope)
-  }
-
-fn Trimmer.slot(edit self, scope: Scope, at: Size) -> Size? {
-  proved require at < @layout.fields_in(scope).size
-  claim result == @layout.slot(scope, at)
-
-  if @slots.get(scope) is some(known) { return known[at] }
-
-  slots = @layout.slots(scope)
-  slot = slots[at]
-  @slots[scope] = slots
-  slot
-}
+type Trimmer { layout: read Layout, slots: SlotCache, out: Text = "" }
+  claim identical(@slots.layout, @layout)
 
 // Writes a value that stands where records belong.
 fn Trimmer.records(edit self, node: Node, view: View, nesting: Nesting) fails NotARecord {
@@ -177,9 +157,11 @@ fn Trimmer.object(edit self, members: Members, view: View, nesting: Nesting) fai
         none
       }
 
-    slot = @slot(view.scope, at) else continue
+    prove if not view.scope.has_room_for(field) { wanted is none }
+    slot = @slots.slot(view.scope, at) else continue
     proof paths.field_has_slot(@layout, view.scope, at, record.fields.size)
     tree = view.tree.child(slot)
+    prove if tree is :nothing { wanted is none }
     if tree is :nothing { continue }
 
     prove wanted == some(step)

@@ -1,6 +1,6 @@
 // Finds the part of a mask that's inside one record, which is where listing and trimming start.
 import ./declaration
-import ./layout { Field, Layout, Scope }
+import ./layout { Field, Layout, Scope, SlotCounter }
 import ./notation { record_path_in }
 import ./parser
 import ./paths { Step, contains, scope_after, shape_of, tree_after }
@@ -53,21 +53,18 @@ pub fn View.wanted_fields(self, layout: Layout) -> List<declaration.Field> {
   claim is_listing(result, @path, @root, layout)
 
   fields = layout.record(@scope).fields
-  var wanted = List<declaration.Field>(), slot = 0
+  var wanted = List<declaration.Field>(), slots = SlotCounter {}
   for at, field in fields {
-    invariant slot == layout.slots_before(@scope, at)
+    invariant slots.count == layout.slots_before(@scope, at)
     invariant describes(wanted, wanted_before(at, @path, @root, layout), layout)
 
     proof paths.one_step_further(@root, @path, Step { at, field }, layout, layout.root)
-    if not @scope.has_room_for(field) { continue }
-
+    slot = slots.next(field, @scope) else continue
     proof paths.field_has_slot(layout, @scope, at, fields.size)
     if @tree.child(slot) is not :nothing {
       record = field.record.map(id => layout.records[id].name)
       wanted.push(declaration.Field { name: field.name, record })
     }
-
-    slot += 1
   }
 
   wanted

@@ -1,0 +1,81 @@
+// Says which child of a Tree stands for which field. That child's index is the field's slot.
+//
+// A slot isn't the position at which the field was declared. Near the depth limit, a field that
+// holds records may have no room for any plain field inside it, and then it gets no child. If it
+// did, that child would be both wholly in and wholly out, and equal sets could have unequal trees.
+// So the fields that have room are numbered from 0, in declared order. With the fields
+// `next: Link`, `a` and `b`, the slot of `a` is 1, except at the last level, where it's 0.
+part of layout
+
+// Whether a field has anything to select here, and so has a slot.
+pub fn Scope.has_room_for(self, field: Field) -> Bool { field.depth <= @levels }
+
+// Numbers the slots for a loop over a record, which shows it each field in declared order.
+pub data SlotCounter { count: Size = 0 }
+
+// This is inline so that each loop's own bound removes the test for overflow.
+pub inline fn SlotCounter.next(edit self, field: Field, scope: Scope) -> Size? {
+  proved require @count < 1 << 56
+
+  if not scope.has_room_for(field) { return none }
+  slot = @count
+  @count += 1
+  slot
+}
+
+// Returns the slot of just the field that was declared at this position.
+pub fn Layout.slot(self, scope: Scope, at: Size) -> Size? {
+  proved require at < @fields_in(scope).size
+  claim result is not some(slot) or slot == @slots_before(scope, at)
+
+  fields = @record(scope).fields
+  if not scope.has_room_for(fields[at]) { return none }
+  fields[..at].count(field => scope.has_room_for(field))
+}
+
+// Remembers the slots of each scope that it's asked about. Calling `Layout.slot` for each member of
+// a response would take the square of a record's width.
+pub type SlotCache { pub readonly layout: read Layout, known: Map<Scope, List<Size?>> }
+  claim every scope, slots in @known {
+    slots.size == @layout.fields_in(scope).size and @layout.are_slots(slots, scope)
+  }
+
+pub fn SlotCache.new(layout: Layout) -> SlotCache { SlotCache { layout, known: Map() } }
+
+pub fn SlotCache.slot(edit self, scope: Scope, at: Size) -> Size? {
+  proved require at < @layout.fields_in(scope).size
+  claim result == @layout.slot(scope, at)
+
+  if @known.get(scope) is some(slots) { return slots[at] }
+
+  var slots = List<Size?>(), counter = SlotCounter {}
+  for done, field in @layout.record(scope).fields {
+    invariant slots.size == done and counter.count == @layout.slots_before(scope, done)
+    invariant @layout.are_slots(slots, scope)
+
+    slots.push(counter.next(field, scope))
+  }
+
+  slot = slots[at]
+  @known[scope] = slots
+  slot
+}
+
+// The claims are written in terms of these definitions, which are never compiled.
+
+// How many of the fields before this position have a slot. Each slot that the code uses is proved
+// to be this number.
+pub spec fn Layout.slots_before(self, scope: Scope, at: Int) -> Int {
+  claim 0 <= result <= max(at, 0)
+
+  fields = @fields_in(scope)
+  if 0 <= at <= fields.size { fields[..at].count(field => scope.has_room_for(field)) } else { 0 }
+}
+
+// Whether these are the slots of a scope's first fields.
+spec fn Layout.are_slots(self, slots: [Size?], scope: Scope) -> Bool {
+  slots.size <= @fields_in(scope).size and every at, found in slots {
+    (found is not none) == scope.has_room_for(@fields_in(scope)[at])
+      and (found is not some(slot) or slot == @slots_before(scope, at))
+  }
+}
