@@ -15,7 +15,7 @@ import ./core/keys
 import ./core/layout { Layout }
 import ./core/meaning
 import ./core/notation
-import ./core/parser { Presets }
+import ./core/parser { Presets, Sign }
 import ./core/selection as selections { Selection }
 import ./core/paths { FieldPath, shape_of }
 import ./core/printer
@@ -91,7 +91,7 @@ fn Schema.add_preset(edit self, preset: Preset, max_expansion: Size) fails Schem
 
   // Only the uses of earlier presets spend this.
   var budget = Budget { left: max_expansion }
-  selection = parser.parse(preset.selection, @layout, @presets, scope, edit budget) catch e {
+  selection = parser.parse(preset.selection, :plus, @layout, @presets, scope, edit budget) catch e {
     if e.problem is :too_large { fail :preset_too_large(member, max_expansion) }
     fail :invalid_preset(member, e)
   }
@@ -142,11 +142,7 @@ pub fn Schema.parse(self, text: Str) -> Mask fails SelectionError {
   }
 
   var budget = Budget { left: @max_work }
-  selection = if parser.is_blank(text) {
-    Selection {}
-  } else {
-    parser.parse(text, @layout, @presets, @layout.root, edit budget)
-  }
+  selection = @read(text, :plus, edit budget)
 
   // This has to wait for the whole text, since a later group may choose something in the record.
   if selection.included.first_lost(@layout, @layout.root) is some(offset) {
@@ -181,13 +177,14 @@ pub fn Schema.parse_hidden(self, text: Str) -> Mask fails SelectionError {
   }
 
   var budget = Budget { left: @max_work }
-  selection = if parser.is_blank(text) {
-    Selection {}
-  } else {
-    parser.parse(text, @layout, @presets, @layout.root, edit budget, is_excluding: true)
-  }
+  selection = @read(text, :minus, edit budget)
+  Mask { layout: @layout, tree: selection.resolve_excluded(@layout, edit budget) }
+}
 
-  Mask { layout: @layout, tree: selection.resolve_hidden(@layout, edit budget) }
+// Reads a text from the root. Unlike a preset's, it may be blank, and then it names nothing.
+fn Schema.read(self, text: Str, sign: Sign, edit budget: Budget) -> Selection fails SelectionError {
+  if parser.is_blank(text) { return Selection {} }
+  parser.parse(text, sign, @layout, @presets, @layout.root, edit budget)
 }
 
 // What a text says, with this schema's presets written out. It's none if the text breaks the

@@ -27,13 +27,10 @@ pub data Presets {
 
 const no_presets = Presets {}
 
-type Parser {
-  input: scan.Scanner,
-  layout: read Layout,
-  presets: read Presets,
-  budget: Budget,
-  is_excluding: Bool = false,
-}
+// What stands before a part of a text. It's :minus all the way through an exclusion.
+pub type Sign = plus | minus
+
+type Parser { input: scan.Scanner, layout: read Layout, presets: read Presets, budget: Budget }
 
 // `Str.is_blank` would also accept a no-break space, which can be the name of a field.
 pub fn is_blank(text: Str) -> Bool {
@@ -42,32 +39,35 @@ pub fn is_blank(text: Str) -> Bool {
   text.skip(0, whitespace) == text.size
 }
 
-// With `is_excluding`, the whole text is read as what follows a "-" is, and the result includes
-// what that would exclude.
+// Reads a whole text, which can't be blank. With :minus, it's read as if it all followed one "-".
 pub fn parse(
   text: Str,
+  sign: Sign,
   layout: Layout,
   presets: Presets,
   scope: Scope,
   edit budget: Budget,
-  is_excluding: Bool = false,
 ) -> Selection fails SelectionError {
   proved require layout.has(scope)
     and scope.levels <= layout.root.levels
     and presets.are_true(layout)
   claim if succeeds {
     term_in(text) is some(term)
-      and presets.reads_as(result, term, layout, scope)
-      and (is_excluding or result.watches_names(term, layout, scope))
+      and presets.reads_as(result, sign.before(term), layout, scope)
+      and result.watches_names(sign.before(term), layout, scope)
   }
 
-  var parser = Parser { input: scan.new(text), layout, presets, budget, is_excluding }
-  selection = parser.list(scope)
+  var parser = Parser { input: scan.new(text), layout, presets, budget }
+  selection = parser.list(scope, sign)
   budget = parser.budget
   end = parser.next_offset()
-  if parser.input.is_at_end() { return selection }
   if parser.input.eat(")") { fail parser.error(:unopened_group, end) }
-  fail parser.error(:expected_comma, end)
+  if not parser.input.is_at_end() { fail parser.error(:expected_comma, end) }
+  if sign is :plus { return selection }
+
+  spec written = parser.expanded(term_in(text) else :blank, scope)
+  proof selections.exclusion_means(selection, written, layout, scope)
+  selection.negated()
 }
 
 // The field that a dotted path leads to.
@@ -149,25 +149,23 @@ pub fn parse_path(text: Str, layout: Layout) -> Target fails SelectionError {
 }
 
 // Each "." or "(" uses up a level, in at most four calls, and `term` fails when none is left.
-fn Parser.list(edit self, scope: Scope) -> Selection fails SelectionError {
+fn Parser.list(edit self, scope: Scope, sign: Sign) -> Selection fails SelectionError {
   spec whole = read_list(old @input.rest)
 
   proved require @can_read(scope)
   decreases 4 * scope.levels + 2
   claim @input.remaining() <= old @input.remaining()
-  claim if succeeds { @has_read(whole, result, scope) }
-  claim if succeeds { @is_excluding == old @is_excluding }
+  claim if succeeds { @has_read(whole, result, scope, sign) }
 
   spec var so_far = term_of(read_item(@input.rest))
-  var selection = @item(scope)
+  var selection = @item(scope, sign)
   while @eat_token(",") {
     invariant identical(whole, read_more(so_far, @input.rest))
       and @presets.reads_as(selection, so_far, @layout, scope)
-    invariant @is_excluding == old @is_excluding
-      and (@is_excluding or selection.watches_names(so_far, @layout, scope))
+    invariant selection.watches_names(sign.before(so_far), @layout, scope)
 
     spec written = term_of(read_item(@input.rest))
-    item = @item(scope)
+    item = @item(scope, sign)
     spec (earlier, added) = (selection, item)
     selection.add(item, scope.levels)
     proof selections.sum_means(
@@ -179,7 +177,7 @@ fn Parser.list(edit self, scope: Scope) -> Selection fails SelectionError {
       @layout,
       scope,
     )
-    proof if not @is_excluding {
+    proof if sign is :plus {
       selections.sum_watches(selection, earlier, added, so_far, written, @layout, scope)
     }
 
@@ -189,41 +187,31 @@ fn Parser.list(edit self, scope: Scope) -> Selection fails SelectionError {
   selection
 }
 
-fn Parser.item(edit self, scope: Scope) -> Selection fails SelectionError {
+fn Parser.item(edit self, scope: Scope, sign: Sign) -> Selection fails SelectionError {
   proved require @can_read(scope)
   decreases 4 * scope.levels + 1
   claim @input.remaining() <= old @input.remaining()
-  claim if succeeds { @has_read(read_item(old @input.rest), result, scope) }
-  claim if succeeds { @is_excluding == old @is_excluding }
+  claim if succeeds { @has_read(read_item(old @input.rest), result, scope, sign) }
 
   start = @next_offset()
-  if not @input.eat("-") { return @term(scope) }
+  if not @input.eat("-") { return @term(scope, sign) }
 
   // In `-author(*,-name)`, the name would have to come back, and an exclusion always wins.
-  if @is_excluding { fail @error(:nested_exclusion, start) }
+  if sign is :minus { fail @error(:nested_exclusion, start) }
   spec written = term_of(read_term(@input.rest))
-  @is_excluding = true
-  term = @term(scope)
-  @is_excluding = false
+  term = @term(scope, :minus)
   proof selections.exclusion_means(term, @expanded(written, scope), @layout, scope)
-  proof selections.nothing_to_watch(
-    Selection { excluded: term.included },
-    :minus(written),
-    @layout,
-    scope,
-  )
-  Selection { excluded: take term.included }
+  term.negated()
 }
 
-fn Parser.term(edit self, scope: Scope) -> Selection fails SelectionError {
+fn Parser.term(edit self, scope: Scope, sign: Sign) -> Selection fails SelectionError {
   proved require @can_read(scope)
   decreases 4 * scope.levels
   claim @input.remaining() <= old @input.remaining()
-  claim if succeeds { @has_read(read_term(old @input.rest), result, scope) }
-  claim if succeeds { @is_excluding == old @is_excluding }
+  claim if succeeds { @has_read(read_term(old @input.rest), result, scope, sign) }
 
   start = @next_offset()
-  if @input.eat("@") { return @preset(scope, start) }
+  if @input.eat("@") { return @preset(scope, sign, start) }
   if @input.eat("*") {
     if scope.levels == 0 { fail @too_deep(start) }
     proof selections.wildcards_mean(@layout, scope)
@@ -241,7 +229,7 @@ fn Parser.term(edit self, scope: Scope) -> Selection fails SelectionError {
   if is_dotted or @input.eat("(") {
     inside = @scope_inside(scope, at, opener)
     spec written = term_of(if is_dotted { read_term(@input.rest) } else { read_group(@input.rest) })
-    inner = if is_dotted { @term(inside) } else { @group(inside, opener) }
+    inner = if is_dotted { @term(inside, sign) } else { @group(inside, sign, opener) }
     spec picked = inner
     outer = inner.under(at, start)
     proof selections.inside_means(
@@ -253,7 +241,7 @@ fn Parser.term(edit self, scope: Scope) -> Selection fails SelectionError {
       @layout,
       scope,
     )
-    proof if not @is_excluding {
+    proof if sign is :plus {
       selections.inside_watches(outer, at, start, picked, written, @layout, scope)
     }
 
@@ -261,7 +249,7 @@ fn Parser.term(edit self, scope: Scope) -> Selection fails SelectionError {
   }
 
   // The client asked for this record by name, so it mustn't silently come out empty.
-  if not @is_excluding and field.default_depth > scope.levels { fail @too_deep(start) }
+  if sign is :plus and field.default_depth > scope.levels { fail @too_deep(start) }
   named = Selection.of(:defaults).under(at, start)
   proof selections.field_means(named, at, start, @layout, scope)
   proof selections.field_watches(named, at, @layout, scope)
@@ -269,7 +257,8 @@ fn Parser.term(edit self, scope: Scope) -> Selection fails SelectionError {
 }
 
 // Reads the name after the "@" at `start`, and returns what the preset's own text would give here.
-fn Parser.preset(edit self, scope: Scope, start: Size) -> Selection fails SelectionError {
+fn Parser.preset(edit self, scope: Scope, sign: Sign, start: Size) -> Selection
+    fails SelectionError {
   spec reading = Reading {
     term: :preset(first_name(old @input.rest)),
     rest: after_name(old @input.rest),
@@ -277,7 +266,7 @@ fn Parser.preset(edit self, scope: Scope, start: Size) -> Selection fails Select
 
   proved require @can_read(scope)
   claim @input.remaining() <= old @input.remaining()
-  claim if succeeds { @has_read(reading, result, scope) }
+  claim if succeeds { @has_read(reading, result, scope, sign) }
 
   name = @name()
   preset = @presets.selections.get((scope.record, name)) else {
@@ -286,7 +275,7 @@ fn Parser.preset(edit self, scope: Scope, start: Size) -> Selection fails Select
   }
 
   if scope.levels == 0 { fail @too_deep(start) }
-  if @is_excluding and not preset.excluded.is_empty() { fail @error(:nested_exclusion, start) }
+  if sign is :minus and not preset.excluded.is_empty() { fail @error(:nested_exclusion, start) }
   kept = preset.cut(scope.levels, edit @budget)
   proof selections.cut_means(
     kept,
@@ -300,14 +289,14 @@ fn Parser.preset(edit self, scope: Scope, start: Size) -> Selection fails Select
 }
 
 // Reads the rest of a group whose "(" was at `opener`.
-fn Parser.group(edit self, scope: Scope, opener: Size) -> Selection fails SelectionError {
+fn Parser.group(edit self, scope: Scope, sign: Sign, opener: Size) -> Selection
+    fails SelectionError {
   proved require @can_read(scope)
   decreases 4 * scope.levels + 3
   claim @input.remaining() <= old @input.remaining()
-  claim if succeeds { @has_read(read_group(old @input.rest), result, scope) }
-  claim if succeeds { @is_excluding == old @is_excluding }
+  claim if succeeds { @has_read(read_group(old @input.rest), result, scope, sign) }
 
-  selection = @list(scope)
+  selection = @list(scope, sign)
   if @eat_token(")") { return selection }
   if @input.is_at_end() { fail @error(:unclosed_group, opener) }
   fail @error(:expected_comma, @input.offset())

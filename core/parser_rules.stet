@@ -30,17 +30,27 @@ pub spec fn Target.is_end_of(self, path: [Step], layout: Layout, root: Scope) ->
     and scope_after(path, root) == (@scope.inside(last.field) else @scope)
 }
 
+pub spec fn Sign.before(self, term: Term) -> Term {
+  if self is :minus { :minus(term) } else { term }
+}
+
 spec fn Parser.can_read(self, scope: Scope) -> Bool {
   @layout.has(scope) and scope.levels <= @layout.root.levels and @presets.are_true(@layout)
 }
 
 // Whether the parser has stopped where the grammar does, with a selection that means what it read.
-spec fn Parser.has_read(self, reading: Reading?, selection: Selection, scope: Scope) -> Bool {
+spec fn Parser.has_read(
+  self,
+  reading: Reading?,
+  selection: Selection,
+  scope: Scope,
+  sign: Sign,
+) -> Bool {
   reading is some(found)
     and @input.rest == found.rest
     and @presets.reads_as(selection, found.term, @layout, scope)
     and scope.levels > 0
-    and (@is_excluding or selection.watches_names(found.term, @layout, scope))
+    and selection.watches_names(sign.before(found.term), @layout, scope)
 }
 
 spec fn Parser.expanded(self, term: Term, scope: Scope) -> Term {

@@ -221,6 +221,23 @@ pub proof fn room_goes_by_length(path: [Step], layout: Layout, scope: Scope) {
   if path.first() is some(step) { room_goes_by_length(path[1..], layout, below(scope, step)) }
 }
 
+// The same, for all plain fields at once. So a tree has none whose path is too long.
+pub proof fn depth_limit_goes_by_length(tree: Tree, layout: Layout) {
+  spec root = layout.root
+
+  require fits(tree, shape_of(layout, root))
+
+  claim every path: FieldPath {
+    if is_plain_path(path.steps, layout, root) {
+      has_room(path.steps, root) == (path.steps.size <= root.levels)
+        and if contains(tree, path.steps, layout, root) { has_room(path.steps, root) }
+    }
+  } by {
+    room_goes_by_length(path.steps, layout, root)
+    path_follows_route(tree, path.steps, layout, root)
+  }
+}
+
 pub proof fn fitting_trees_are_alike(left: Tree, right: Tree, layout: Layout, scope: Scope) {
   require fits(left, shape_of(layout, scope)), fits(right, shape_of(layout, scope))
   decreases scope.levels

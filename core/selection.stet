@@ -51,6 +51,9 @@ pub fn Selection.under(take self, at: Size, offset: Size) -> Selection {
   outer
 }
 
+// Returns what this becomes when a "-" stands before it. The parser allows no exclusion inside.
+pub fn Selection.negated(take self) -> Selection { Selection { excluded: take @included } }
+
 // Copies a preset, without the offsets in its own text or the paths of more than `levels` names.
 // Presets that are nested in each other could otherwise go deeper than anything may recurse.
 pub fn Selection.cut(self, levels: Levels, edit budget: Budget) -> Selection fails SelectionError {
@@ -85,47 +88,29 @@ pub fn Selection.resolve(self, layout: Layout, edit budget: Budget) -> Tree fail
   proof fitting_trees_are_alike(included, excluded, layout, layout.root)
   fields = combine(:difference, included, excluded, layout.root.levels)
   proof paths.combination_by_paths(fields, :difference, included, excluded, layout)
-  prove every path: FieldPath {
-    if is_plain_path(path.steps, layout, layout.root) {
-      contains(fields, path.steps, layout, layout.root)
-        == (path.steps.size <= layout.root.levels and @selects(path.steps))
-    }
-  } by {
-    paths.room_goes_by_length(path.steps, layout, layout.root)
-    paths.path_follows_route(fields, path.steps, layout, layout.root)
-  }
-
+  proof paths.depth_limit_goes_by_length(fields, layout)
   spec selected = fields
   keyed = with_keys(fields, excluded, layout)
   proof keys_are_given(keyed, selected, excluded, self, layout)
   keyed
 }
 
-// Returns the fields that this would exclude from the layout's root, if a "-" stood before it.
-pub fn Selection.resolve_hidden(self, layout: Layout, edit budget: Budget) -> Tree
+// Returns the fields that this excludes from the layout's root.
+pub fn Selection.resolve_excluded(self, layout: Layout, edit budget: Budget) -> Tree
     fails SelectionError {
   claim if succeeds { fits(result, shape_of(layout, layout.root)) }
   claim if succeeds {
     every path: FieldPath {
       if is_plain_path(path.steps, layout, layout.root) {
         contains(result, path.steps, layout, layout.root)
-          == (path.steps.size <= layout.root.levels and @included.covers(path.steps))
+          == (path.steps.size <= layout.root.levels and @excluded.covers(path.steps))
       }
     }
   }
 
-  hidden = @included.to_exclude(layout, layout.root, edit budget)
-  prove every path: FieldPath {
-    if is_plain_path(path.steps, layout, layout.root) {
-      contains(hidden, path.steps, layout, layout.root)
-        == (path.steps.size <= layout.root.levels and @included.covers(path.steps))
-    }
-  } by {
-    paths.room_goes_by_length(path.steps, layout, layout.root)
-    paths.path_follows_route(hidden, path.steps, layout, layout.root)
-  }
-
-  hidden
+  excluded = @excluded.to_exclude(layout, layout.root, edit budget)
+  proof paths.depth_limit_goes_by_length(excluded, layout)
+  excluded
 }
 
 pub fn Picks.is_empty(self) -> Bool { @extent is :unnamed and @fields.is_empty() }

@@ -187,7 +187,7 @@ pub proof fn wildcards_mean(layout: Layout, scope: Scope) {
 
 pub proof fn exclusion_means(inner: Selection, term: Term, layout: Layout, scope: Scope) {
   require inner.means(term, layout, scope)
-  claim Selection { excluded: inner.included }.means(:minus(term), layout, scope)
+  claim inner.negated().means(:minus(term), layout, scope)
 }
 
 pub spec fn Selection.is_under(self, at: Size, offset: Size, inner: Selection) -> Bool {
