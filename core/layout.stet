@@ -2,7 +2,8 @@
 part slots, layout_rules, signature_proofs
 
 import ./declaration { Levels, RecordType, SchemaError, highest_max_depth, is_name }
-import ./problem { Member }
+import ./linking { ids_of, is_declared_as, link_all }
+import ./record { Depth, LinkedField, Record, is_linked }
 
 pub type RecordId = index of Layout.records
 
@@ -44,21 +45,6 @@ Layout is Equal {
   }
 }
 
-pub data Record { name: Text, fields: List<Field>, positions: Map<Text, Size> }
-
-pub data Field {
-  name: Text,
-  record: RecordId?,
-  is_default: Bool,
-  is_key: Bool,
-  // The fewest names in a path that starts with this field and ends at a plain one.
-  depth: Depth = 1,
-  // The same, for a path that follows only default fields after this one.
-  default_depth: Depth = 1,
-}
-
-pub type Depth = Int where it >= 1
-
 // What it takes to print a whole record. A mask may hold a great many of those, so printing
 // mustn't look through the fields of each.
 data Outline {
@@ -84,7 +70,7 @@ pub fn Layout.new(types: [RecordType], root: Str, max_depth: Int) -> Layout fail
   if default_depths[Int(root_id)] > max_depth { fail :empty_defaults(root) }
 
   spec linked = records
-  for edit record in records { record.set_depths(depths, default_depths) }
+  for edit record in records { set_depths(edit record, depths, default_depths) }
 
   proof set_depths_are_true(records, linked, depths, default_depths, false)
   proof set_depths_are_true(records, linked, depths, default_depths, true)
@@ -106,85 +92,6 @@ pub fn Layout.new(types: [RecordType], root: Str, max_depth: Int) -> Layout fail
     has_keys,
     root: Scope { record: root_id, levels: max_depth },
   }
-}
-
-fn ids_of(types: [RecordType]) -> Map<Text, RecordId> fails SchemaError {
-  claim if succeeds { finds_types(result, types) }
-
-  var ids = Map<Text, RecordId>()
-  for at, declared in types {
-    if ids.has(declared.name) { fail :duplicate_type(declared.name) }
-    ids[declared.name] = RecordId(at)
-  }
-
-  ids
-}
-
-fn link_all(types: [RecordType], ids: Map<Text, RecordId>) -> List<Record> fails SchemaError {
-  proved require finds_types(ids, types)
-  claim if succeeds {
-    result.size == types.size and every at, record in result {
-      is_linked(record, types.size) and is_declared_as(record, types[at], types)
-    }
-  }
-
-  var records = List<Record>()
-  for declared in types { records.push(link(declared, ids, proof_only(types))) }
-  records
-}
-
-fn link(
-  declared: RecordType,
-  ids: Map<Text, RecordId>,
-  types: ProofOnly<List<RecordType>>,
-) -> Record fails SchemaError {
-  proved require finds_types(ids, types)
-  claim if succeeds {
-    is_linked(result, types.size) and is_declared_as(result, declared, types)
-  }
-
-  var record = Record { name: declared.name, fields: [], positions: Map() }
-  for at, field in declared.fields {
-    invariant record.fields.size == at and is_linked(record, types.size)
-    invariant every i, linked in record.fields {
-      is_field_declared_as(linked, declared.fields[i], types)
-        and linked.is_default == (declared.defaults is none and linked.record is none)
-        and is_key_declared_as(linked, declared)
-    }
-
-    member = Member { record: declared.name, name: field.name }
-    if not is_name(field.name) { fail :invalid_name(member) }
-    if record.positions.has(field.name) { fail :duplicate_name(member) }
-
-    var inner: RecordId? = none
-    if field.record is some(name) { inner = ids.get(name) else fail :unknown_type(name) }
-    is_default = declared.defaults is none and inner is none
-    is_key = declared.key == some(field.name)
-    if is_key and inner is not none { fail :key_holds_records(member) }
-
-    record.positions[field.name] = at
-    record.fields.push(Field { name: field.name, record: inner, is_default, is_key })
-  }
-
-  if declared.key is some(name) and not record.positions.has(name) {
-    fail :unknown_key(Member { record: declared.name, name })
-  }
-
-  defaults = declared.defaults else return record
-  for done, name in defaults {
-    invariant every i, linked in record.fields {
-      is_field_declared_as(linked, declared.fields[i], types)
-        and linked.is_default == defaults[..done].has(linked.name)
-        and is_key_declared_as(linked, declared)
-    }
-
-    at = record.positions.get(name)
-      else fail :unknown_default(Member { record: declared.name, name })
-
-    record.fields[at].is_default = true
-  }
-
-  record
 }
 
 // Returns, for each record, the fewest names in a path to a plain field, through any fields or just
@@ -216,19 +123,19 @@ fn least_depths(records: [Record], only_defaults: Bool) -> List<Int> fails Schem
   depths.map(depth => depth else never)
 }
 
-fn leads_to_known(field: Field, depths: [Int?], only_defaults: Bool) -> Bool {
+fn leads_to_known(field: LinkedField, depths: [Int?], only_defaults: Bool) -> Bool {
   proved require field.record is not some(id) or Int(id) < depths.size
 
   (field.is_default or not only_defaults)
     and (field.record is not some(inner) or depths[Int(inner)] is not none)
 }
 
-fn Record.set_depths(edit self, depths: [Int], default_depths: [Int]) {
-  proved require is_linked(self, depths.size) and default_depths.size == depths.size
+fn set_depths(edit record: Record, depths: [Int], default_depths: [Int]) {
+  proved require is_linked(record, depths.size) and default_depths.size == depths.size
   proved require every depth in depths + default_depths { 1 <= depth <= depths.size }
-  claim has_depths_from(self, old self, depths, default_depths)
+  claim has_depths_from(record, old record, depths, default_depths)
 
-  for edit field in @fields {
+  for edit field in record.fields {
     (field.depth, field.default_depth) = if field.record is some(inner) {
       (1 + depths[Int(inner)], 1 + default_depths[Int(inner)])
     } else {
@@ -263,7 +170,7 @@ fn find_whole(records: [Record]) -> List<Bool> {
   is_whole
 }
 
-fn is_whole_default(field: Field, is_whole: [Bool]) -> Bool {
+fn is_whole_default(field: LinkedField, is_whole: [Bool]) -> Bool {
   proved require field.record is not some(id) or Int(id) < is_whole.size
 
   field.is_default and (field.record is not some(inner) or is_whole[Int(inner)])
@@ -333,6 +240,6 @@ pub fn Layout.flat_names(self, scope: Scope) -> Str? {
 
 // Returns the scope inside one of this scope's fields, or none if that's a plain field. Past the
 // depth limit, no levels are left.
-pub fn Scope.inside(self, field: Field) -> Scope? {
+pub fn Scope.inside(self, field: LinkedField) -> Scope? {
   Scope { record: try field.record, levels: max(@levels - 1, 0) }
 }

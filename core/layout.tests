@@ -1,9 +1,10 @@
-import ./declaration as declared
+import ./declaration { Field }
+import ./problem { Member }
 
 fn record(name: Str, fields: [(Str, Str?)], take defaults: List<Text>? = none) -> RecordType {
   RecordType {
     name,
-    fields: fields.map(((field, inner)) => declared.Field { name: field, record: inner }),
+    fields: fields.map(((field, inner)) => Field { name: field, record: inner }),
     defaults,
   }
 }

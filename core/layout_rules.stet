@@ -3,7 +3,7 @@ part of layout
 
 pub spec fn Layout.has(self, scope: Scope) -> Bool { Int(scope.record) < @records.size }
 
-pub spec fn Layout.fields_in(self, scope: Scope) -> [Field] {
+pub spec fn Layout.fields_in(self, scope: Scope) -> [LinkedField] {
   claim every field in result {
     field.depth >= 1 and has_true_depth(field, @records, only_defaults: false)
   }
@@ -26,61 +26,7 @@ pub spec fn Layout.is_same_as(self, other: Layout) -> Bool {
   }
 }
 
-spec fn is_declared_as(record: Record, declared: RecordType, types: [RecordType]) -> Bool {
-  record.name == declared.name
-    and record.fields.size == declared.fields.size
-    and (declared.key is not some(key) or any field in declared.fields { field.name == key })
-    and every at, field in record.fields {
-      is_field_declared_as(field, declared.fields[at], types)
-        and is_key_declared_as(field, declared)
-        and field.is_default
-          == if declared.defaults is some(names) {
-            names.has(field.name)
-          } else {
-            field.record is none
-          }
-    }
-}
-
-spec fn is_key_declared_as(field: Field, declared: RecordType) -> Bool {
-  field.is_key == (declared.key == some(field.name)) and (not field.is_key or field.record is none)
-}
-
-spec fn is_field_declared_as(
-  field: Field,
-  declared: declaration.Field,
-  types: [RecordType],
-) -> Bool {
-  field.name == declared.name
-    and if field.record is some(id) {
-      Int(id) < types.size and declared.record == some(types[Int(id)].name)
-    } else {
-      declared.record is none
-    }
-}
-
-spec fn finds_types(ids: Map<Text, RecordId>, types: [RecordType]) -> Bool {
-  ids.size == types.size and every at, entry in ids.entry_list() {
-    entry.key == types[at].name and Int(entry.value) == at
-  }
-}
-
-// Whether a record's fields can each be found by name, and refer only to types that exist.
-pub spec fn is_linked(record: Record, type_count: Int) -> Bool {
-  record.positions.size == record.fields.size
-    and (every at, entry in record.positions.entry_list() {
-      entry.key == record.fields[at].name and entry.value == at
-    })
-    and every field in record.fields {
-      is_name(field.name) and (field.record is not some(id) or Int(id) < type_count)
-    }
-}
-
-pub spec fn Field.least_depth(self, only_defaults: Bool) -> Int {
-  if only_defaults { @default_depth } else { @depth }
-}
-
-spec fn is_followed(field: Field, only_defaults: Bool) -> Bool {
+spec fn is_followed(field: LinkedField, only_defaults: Bool) -> Bool {
   field.is_default or not only_defaults
 }
 
@@ -91,7 +37,7 @@ pub spec fn has_true_depths(records: [Record], only_defaults: Bool) -> Bool {
   }
 }
 
-pub spec fn has_true_depth(field: Field, records: [Record], only_defaults: Bool) -> Bool {
+pub spec fn has_true_depth(field: LinkedField, records: [Record], only_defaults: Bool) -> Bool {
   depth = field.least_depth(only_defaults)
   id = field.record else return depth == 1
   depth > 1
@@ -117,7 +63,7 @@ spec fn marks_whole_defaults(is_whole: [Bool], records: [Record]) -> Bool {
 }
 
 // A field's depth, given the depths of the records.
-spec fn depth_by(field: Field, depths: [Int]) -> Int {
+spec fn depth_by(field: LinkedField, depths: [Int]) -> Int {
   if field.record is some(id) and Int(id) < depths.size { 1 + depths[Int(id)] } else { 1 }
 }
 
@@ -133,7 +79,7 @@ spec fn are_least_depths(depths: [Int], records: [Record], only_defaults: Bool) 
   }
 }
 
-spec fn known_depth(field: Field, depths: [Int?]) -> Int? {
+spec fn known_depth(field: LinkedField, depths: [Int?]) -> Int? {
   id = field.record else return 1
   if Int(id) < depths.size and depths[Int(id)] is some(depth) { 1 + depth } else { none }
 }

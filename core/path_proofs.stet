@@ -49,7 +49,7 @@ proof fn same_shapes_before(a: Layout, b: Layout, scope: Scope, end: Int) {
   }
 }
 
-pub spec fn shape_of_field(layout: Layout, scope: Scope, field: Field) -> Shape {
+pub spec fn shape_of_field(layout: Layout, scope: Scope, field: LinkedField) -> Shape {
   if scope.inside(field) is some(inside) { shape_of(layout, inside) } else { Shape { fields: [] } }
 }
 

@@ -1,7 +1,8 @@
 // Says what a Tree means in terms of a layout's fields. None of this is compiled.
 part path_proofs
 
-import ./layout { Field, Layout, Scope, has_true_depth }
+import ./layout { Layout, Scope, has_true_depth }
+import ./record { LinkedField }
 import ./tree {
   Operation, Route, Shape, Tree, are_alike, child_of, descendant_of,
   different_trees_differ_in_a_field, fits, holds, is_combination, is_within, keeps,
@@ -9,7 +10,7 @@ import ./tree {
 }
 
 // One name of a path: a field, and the position at which its type declares it.
-pub spec data Step { at: Size, field: Field }
+pub spec data Step { at: Size, field: LinkedField }
 
 // A path of any length, such as `author.name`.
 pub spec data FieldPath { steps: List<Step> }

@@ -3,7 +3,7 @@ part selection_rules, selection_proofs, naming_proofs
 
 import ./declaration { Levels }
 import ./keys { with_keys }
-import ./layout { Field, Layout, Scope, SlotCounter }
+import ./layout { Layout, Scope, SlotCounter }
 import ./meaning
 import ./notation { Term }
 import ./paths {
@@ -11,6 +11,7 @@ import ./paths {
   has_room, has_room_for_defaults, is_plain_path, record_of, shape_of, whole_tree,
 }
 import ./problem { SelectionError }
+import ./record { LinkedField }
 import ./tree { Tree, child_of, combine, fits, push_child }
 import ./work { Budget }
 

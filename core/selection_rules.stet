@@ -130,7 +130,7 @@ proof fn whole_defaults(layout: Layout, scope: Scope) {
 }
 
 // Whether a field is part of what its record's extent stands for.
-spec fn is_in_extent(picks: Picks, has_defaults: Bool, field: Field) -> Bool {
+spec fn is_in_extent(picks: Picks, has_defaults: Bool, field: LinkedField) -> Bool {
   picks.extent is :each_field
     or (field.is_default and (picks.extent is :defaults or picks.fields.is_empty() or has_defaults))
 }

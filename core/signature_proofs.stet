@@ -8,21 +8,23 @@ spec fn record_spelling(record: Record) -> [u8] {
   ['('] + signed_decimal(record.name.size) + [' '] + record.name + fields_spelling(record.fields)
 }
 
-spec fn fields_spelling(fields: [Field]) -> [u8] { fields.flat_map(field => field_spelling(field)) }
+spec fn fields_spelling(fields: [LinkedField]) -> [u8] {
+  fields.flat_map(field => field_spelling(field))
+}
 
-spec fn field_spelling(field: Field) -> [u8] {
+spec fn field_spelling(field: LinkedField) -> [u8] {
   [','] + field.name + link_spelling(field) + default_spelling(field) + key_spelling(field)
 }
 
-spec fn link_spelling(field: Field) -> [u8] {
+spec fn link_spelling(field: LinkedField) -> [u8] {
   if field.record is some(id) { ['.'] + signed_decimal(Int(id)) } else { [] }
 }
 
-spec fn default_spelling(field: Field) -> [u8] {
+spec fn default_spelling(field: LinkedField) -> [u8] {
   if field.is_default { ['*'] } else { [] }
 }
 
-spec fn key_spelling(field: Field) -> [u8] {
+spec fn key_spelling(field: LinkedField) -> [u8] {
   if field.is_key { ['@'] } else { [] }
 }
 
@@ -36,14 +38,14 @@ spec fn ends_record(rest: [u8]) -> Bool { rest.is_empty() or rest[0] == '(' }
 
 spec fn ends_field(rest: [u8]) -> Bool { ends_record(rest) or rest[0] == ',' }
 
-spec fn is_same_field(a: Field, b: Field) -> Bool {
+spec fn is_same_field(a: LinkedField, b: LinkedField) -> Bool {
   a.name == b.name
     and a.record == b.record
     and a.is_default == b.is_default
     and a.is_key == b.is_key
 }
 
-spec fn are_same_fields(a: [Field], b: [Field]) -> Bool {
+spec fn are_same_fields(a: [LinkedField], b: [LinkedField]) -> Bool {
   a.size == b.size and every at, field in a { is_same_field(field, b[at]) }
 }
 
@@ -53,7 +55,7 @@ spec fn are_same_records(a: [Record], b: [Record]) -> Bool {
   }
 }
 
-spec fn has_words(fields: [Field]) -> Bool {
+spec fn has_words(fields: [LinkedField]) -> Bool {
   every field in fields { is_word(field.name) }
 }
 
@@ -71,7 +73,7 @@ proof fn one_number(a: Int, after_a: [u8], b: Int, after_b: [u8]) {
   claim a == b and after_a == after_b
 }
 
-proof fn one_field(a: Field, after_a: [u8], b: Field, after_b: [u8]) {
+proof fn one_field(a: LinkedField, after_a: [u8], b: LinkedField, after_b: [u8]) {
   require field_spelling(a) + after_a == field_spelling(b) + after_b
   require is_word(a.name), is_word(b.name), ends_field(after_a), ends_field(after_b)
   claim is_same_field(a, b) and after_a == after_b
@@ -84,7 +86,7 @@ proof fn one_field(a: Field, after_a: [u8], b: Field, after_b: [u8]) {
   if a.record is some(x) and b.record is some(y) { one_number(Int(x), tail_a, Int(y), tail_b) }
 }
 
-proof fn fields_start(fields: [Field], after: [u8]) {
+proof fn fields_start(fields: [LinkedField], after: [u8]) {
   require ends_record(after)
   claim ends_field(fields_spelling(fields) + after)
   claim ends_record(fields_spelling(fields) + after) == fields.is_empty()
@@ -93,7 +95,7 @@ proof fn fields_start(fields: [Field], after: [u8]) {
   }
 }
 
-proof fn one_field_list(a: [Field], after_a: [u8], b: [Field], after_b: [u8]) {
+proof fn one_field_list(a: [LinkedField], after_a: [u8], b: [LinkedField], after_b: [u8]) {
   require fields_spelling(a) + after_a == fields_spelling(b) + after_b
   require has_words(a), has_words(b), ends_record(after_a), ends_record(after_b)
   claim are_same_fields(a, b) and after_a == after_b

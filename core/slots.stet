@@ -8,13 +8,13 @@
 part of layout
 
 // Whether a field has anything to select here, and so has a slot.
-pub fn Scope.has_room_for(self, field: Field) -> Bool { field.depth <= @levels }
+pub fn Scope.has_room_for(self, field: LinkedField) -> Bool { field.depth <= @levels }
 
 // Numbers the slots for a loop over a record, which shows it each field in declared order.
 pub data SlotCounter { count: Size = 0 }
 
 // This is inline so that each loop's own bound removes the test for overflow.
-pub inline fn SlotCounter.next(edit self, field: Field, scope: Scope) -> Size? {
+pub inline fn SlotCounter.next(edit self, field: LinkedField, scope: Scope) -> Size? {
   proved require @count < 1 << 56
 
   if not scope.has_room_for(field) { return none }

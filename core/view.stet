@@ -1,10 +1,11 @@
 // Finds the part of a mask that's inside one record, which is where listing and trimming start.
-import ./declaration
-import ./layout { Field, Layout, Scope, SlotCounter }
+import ./declaration { Field }
+import ./layout { Layout, Scope, SlotCounter }
 import ./notation { record_path_in }
 import ./parser
 import ./paths { Step, contains, scope_after, shape_of, tree_after }
 import ./problem { Member, SelectionError }
+import ./record { LinkedField }
 import ./tree { Tree, fits }
 
 // A record, and the set of its fields that are wanted.
@@ -48,12 +49,12 @@ pub fn View.at(path: Str, tree: Tree, layout: Layout) -> View fails SelectionErr
   View { tree: inner, scope, root: proof_only(tree), path: proof_only(steps) }
 }
 
-pub fn View.wanted_fields(self, layout: Layout) -> List<declaration.Field> {
+pub fn View.wanted_fields(self, layout: Layout) -> List<Field> {
   proved require @is_true(layout)
   claim is_listing(result, @path, @root, layout)
 
   fields = layout.record(@scope).fields
-  var wanted = List<declaration.Field>(), slots = SlotCounter {}
+  var wanted = List<Field>(), slots = SlotCounter {}
   for at, field in fields {
     invariant slots.count == layout.slots_before(@scope, at)
     invariant describes(wanted, wanted_before(at, @path, @root, layout), layout)
@@ -63,7 +64,7 @@ pub fn View.wanted_fields(self, layout: Layout) -> List<declaration.Field> {
     proof paths.field_has_slot(layout, @scope, at, fields.size)
     if @tree.child(slot) is not :nothing {
       record = field.record.map(id => layout.records[id].name)
-      wanted.push(declaration.Field { name: field.name, record })
+      wanted.push(Field { name: field.name, record })
     }
   }
 
@@ -81,17 +82,12 @@ pub spec fn View.is_true(self, layout: Layout) -> Bool {
 }
 
 // Whether these are the fields of the record at `path` that a mask has, in declared order.
-pub spec fn is_listing(
-  listed: [declaration.Field],
-  path: [Step],
-  mask: Tree,
-  layout: Layout,
-) -> Bool {
+pub spec fn is_listing(listed: [Field], path: [Step], mask: Tree, layout: Layout) -> Bool {
   size = layout.fields_in(scope_after(path, layout.root)).size
   describes(listed, wanted_before(size, path, mask, layout), layout)
 }
 
-spec fn wanted_before(end: Int, path: [Step], mask: Tree, layout: Layout) -> [Field] {
+spec fn wanted_before(end: Int, path: [Step], mask: Tree, layout: Layout) -> [LinkedField] {
   decreases end
 
   field = layout.fields_in(scope_after(path, layout.root)).get(end - 1) else return []
@@ -99,7 +95,7 @@ spec fn wanted_before(end: Int, path: [Step], mask: Tree, layout: Layout) -> [Fi
   wanted_before(end - 1, path, mask, layout) + if is_wanted { [field] } else { [] }
 }
 
-spec fn describes(listed: [declaration.Field], fields: [Field], layout: Layout) -> Bool {
+spec fn describes(listed: [Field], fields: [LinkedField], layout: Layout) -> Bool {
   listed.size == fields.size and every at, field in fields {
     listed[at].name == field.name
       and if field.record is some(id) {
