@@ -1,9 +1,14 @@
 // A service's record types, checked and linked to each other.
-part slots, layout_rules, signature_proofs
+part slots, layout_rules, layout_proofs
 
 import ./declaration { Levels, RecordType, SchemaError, highest_max_depth, is_name }
+import ./depths {
+  defaults_are_no_nearer, has_true_depth, has_true_depths, least_depths, set_depths,
+  set_depths_are_true,
+}
 import ./linking { ids_of, is_declared_as, link_all }
 import ./record { Depth, LinkedField, Record, is_linked }
+import ./signature { signature_is_enough, signature_of, spelling }
 
 pub type RecordId = index of Layout.records
 
@@ -39,7 +44,7 @@ pub type Layout {
 // walking every field of a large schema.
 Layout is Equal {
   fn equals(self, other: Layout) -> Bool {
-    claim result == @is_same_as(other) by { signature_is_enough(self, other) }
+    claim result == @is_same_as(other) by { signature_is_enough(@records, other.records) }
 
     @root == other.root and @signature == other.signature
   }
@@ -94,56 +99,6 @@ pub fn Layout.new(types: [RecordType], root: Str, max_depth: Int) -> Layout fail
   }
 }
 
-// Returns, for each record, the fewest names in a path to a plain field, through any fields or just
-// the defaults. A record that has no such path is refused, since a client who named it would
-// silently get nothing.
-fn least_depths(records: [Record], only_defaults: Bool) -> List<Int> fails SchemaError {
-  proved require every record in records { is_linked(record, records.size) }
-  claim if succeeds { are_least_depths(result, records, only_defaults) }
-
-  var depths = List<Int?>.filled(records.size, none)
-  for depth in 1..records.size + 1 {
-    invariant are_least_below(depths, depth, records, only_defaults)
-
-    next = List.filled_by(records.size, at => {
-      is_reached = depths[at] is none
-        and records[at].fields.any(field => leads_to_known(field, depths, only_defaults))
-      if is_reached { some(depth) } else { depths[at] }
-    })
-
-    if next == depths { break }
-    proof search_goes_on(depths, next, depth, records, only_defaults)
-    depths = next
-  }
-
-  if depths.find_where(depth => depth is none) is some(at) {
-    fail :empty_defaults(records[at].name)
-  }
-
-  depths.map(depth => depth else never)
-}
-
-fn leads_to_known(field: LinkedField, depths: [Int?], only_defaults: Bool) -> Bool {
-  proved require field.record is not some(id) or Int(id) < depths.size
-
-  (field.is_default or not only_defaults)
-    and (field.record is not some(inner) or depths[Int(inner)] is not none)
-}
-
-fn set_depths(edit record: Record, depths: [Int], default_depths: [Int]) {
-  proved require is_linked(record, depths.size) and default_depths.size == depths.size
-  proved require every depth in depths + default_depths { 1 <= depth <= depths.size }
-  claim has_depths_from(record, old record, depths, default_depths)
-
-  for edit field in record.fields {
-    (field.depth, field.default_depth) = if field.record is some(inner) {
-      (1 + depths[Int(inner)], 1 + default_depths[Int(inner)])
-    } else {
-      (1, 1)
-    }
-  }
-}
-
 // Returns, for each record, whether no path from it meets a field that isn't a default.
 fn find_whole(records: [Record]) -> List<Bool> {
   proved require every record in records { is_linked(record, records.size) }
@@ -181,28 +136,6 @@ fn outline_of(record: Record) -> Outline {
     plain_names: record.fields.filter(it => it.record is none).map(it => it.name).join(","),
     nested_depth: record.fields.filter(it => it.record is not none).map(it => it.depth).min(),
   }
-}
-
-// Spells out all that was declared. A field's name can't hold the punctuation that's used here. A
-// type's name can, so its size comes first.
-fn signature_of(records: [Record]) -> Text {
-  claim result == spelling(records)
-
-  var out = ""
-  for record in records {
-    out.add("({record.name.size} {record.name}")
-    spec start = out
-    for at, field in record.fields {
-      invariant out == start + fields_spelling(record.fields[..at])
-
-      out.add(",{field.name}")
-      if field.record is some(inner) { out.add(".{Int(inner)}") }
-      if field.is_default { out.push('*') }
-      if field.is_key { out.push('@') }
-    }
-  }
-
-  out
 }
 
 // Returns the scope of a selection that starts at the named type.

@@ -1,7 +1,8 @@
 // Says what a Tree means in terms of a layout's fields. None of this is compiled.
 part path_proofs
 
-import ./layout { Layout, Scope, has_true_depth }
+import ./depths { has_true_depth }
+import ./layout { Layout, Scope }
 import ./record { LinkedField }
 import ./tree {
   Operation, Route, Shape, Tree, are_alike, child_of, descendant_of,

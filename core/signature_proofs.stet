@@ -1,32 +1,5 @@
-// Shows that a signature can be read in only one way, so layouts that compare equal are the same.
-part of layout
-
-// What `signature_of` writes, part by part.
-spec fn spelling(records: [Record]) -> [u8] { records.flat_map(record => record_spelling(record)) }
-
-spec fn record_spelling(record: Record) -> [u8] {
-  ['('] + signed_decimal(record.name.size) + [' '] + record.name + fields_spelling(record.fields)
-}
-
-spec fn fields_spelling(fields: [LinkedField]) -> [u8] {
-  fields.flat_map(field => field_spelling(field))
-}
-
-spec fn field_spelling(field: LinkedField) -> [u8] {
-  [','] + field.name + link_spelling(field) + default_spelling(field) + key_spelling(field)
-}
-
-spec fn link_spelling(field: LinkedField) -> [u8] {
-  if field.record is some(id) { ['.'] + signed_decimal(Int(id)) } else { [] }
-}
-
-spec fn default_spelling(field: LinkedField) -> [u8] {
-  if field.is_default { ['*'] } else { [] }
-}
-
-spec fn key_spelling(field: LinkedField) -> [u8] {
-  if field.is_key { ['@'] } else { [] }
-}
+// Shows that a signature can be read in only one way, so equal signatures have the same records.
+part of signature
 
 spec fn is_word(text: [u8]) -> Bool {
   every byte in text { not declaration.name_enders.has(byte) }
@@ -57,6 +30,13 @@ spec fn are_same_records(a: [Record], b: [Record]) -> Bool {
 
 spec fn has_words(fields: [LinkedField]) -> Bool {
   every field in fields { is_word(field.name) }
+}
+
+// Whether these are records as a layout has them.
+spec fn are_finished(records: [Record]) -> Bool {
+  has_true_depths(records, false)
+    and has_true_depths(records, true)
+    and every record in records { is_linked(record, records.size) }
 }
 
 // Each lemma named `one_…` says that if two equal texts start with that part, then the parts are
@@ -158,26 +138,24 @@ proof fn no_deeper(a: [Record], b: [Record], id: Int, at: Int, only_defaults: Bo
   }
 }
 
-proof fn same_record(a: Layout, b: Layout, id: Int) {
-  require are_same_records(a.records, b.records), 0 <= id < a.records.size
-  claim a.records[id].fields == b.records[id].fields
+proof fn same_record(a: [Record], b: [Record], id: Int) {
+  require are_finished(a), are_finished(b)
+  require are_same_records(a, b), 0 <= id < a.size
+  claim a[id].fields == b[id].fields
 
-  prove every at in 0..a.records[id].fields.size {
-    a.records[id].fields[at] == b.records[id].fields[at]
-  } by {
-    // Each depth is no greater than the other layout's, so they're equal.
-    no_deeper(a.records, b.records, id, at, false)
-    no_deeper(b.records, a.records, id, at, false)
+  prove every at in 0..a[id].fields.size { a[id].fields[at] == b[id].fields[at] } by {
+    // Each depth is no greater than the other's, so they're equal.
+    no_deeper(a, b, id, at, false)
+    no_deeper(b, a, id, at, false)
 
     // The same goes for the depths that follow only defaults.
-    no_deeper(a.records, b.records, id, at, true)
-    no_deeper(b.records, a.records, id, at, true)
+    no_deeper(a, b, id, at, true)
+    no_deeper(b, a, id, at, true)
   }
 }
 
 proof fn same_spelling(a: [Record], b: [Record]) {
-  require a.size == b.size,
-    every at, record in a { record.name == b[at].name and record.fields == b[at].fields }
+  require have_same_fields(a, b)
   claim spelling(a) == spelling(b)
 
   records_start(a)
@@ -185,14 +163,13 @@ proof fn same_spelling(a: [Record], b: [Record]) {
   if not a.is_empty() { same_spelling(a[1..], b[1..]) }
 }
 
-proof fn signature_is_enough(a: Layout, b: Layout) {
-  claim (a.root == b.root and a.signature == b.signature) == a.is_same_as(b)
+pub proof fn signature_is_enough(a: [Record], b: [Record]) {
+  require are_finished(a), are_finished(b)
+  claim (spelling(a) == spelling(b)) == have_same_fields(a, b)
 
-  if a.is_same_as(b) { same_spelling(a.records, b.records) }
-  if a.signature == b.signature {
-    one_record_list(a.records, b.records)
-    prove every id in 0..a.records.size { a.records[id].fields == b.records[id].fields } by {
-      same_record(a, b, id)
-    }
+  if have_same_fields(a, b) { same_spelling(a, b) }
+  if spelling(a) == spelling(b) {
+    one_record_list(a, b)
+    prove every id in 0..a.size { a[id].fields == b[id].fields } by { same_record(a, b, id) }
   }
 }
