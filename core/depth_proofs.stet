@@ -25,7 +25,7 @@ proof fn search_goes_on(
   claim are_least_below(next, depth + 1, records, only_defaults)
 }
 
-pub proof fn set_depths_are_true(
+proof fn set_depths_are_true(
   records: [Record],
   linked: [Record],
   depths: [Int],
@@ -41,7 +41,7 @@ pub proof fn set_depths_are_true(
   claim has_true_depths(records, only_defaults)
 }
 
-pub proof fn defaults_are_no_nearer(records: [Record], id: Int, at: Int) {
+proof fn defaults_are_no_nearer(records: [Record], id: Int, at: Int) {
   require has_true_depths(records, false), has_true_depths(records, true)
   require 0 <= id < records.size, 0 <= at < records[id].fields.size
 

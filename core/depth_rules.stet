@@ -30,7 +30,7 @@ spec fn depth_by(field: LinkedField, depths: [Int]) -> Int {
   if field.record is some(id) and Int(id) < depths.size { 1 + depths[Int(id)] } else { 1 }
 }
 
-pub spec fn are_least_depths(depths: [Int], records: [Record], only_defaults: Bool) -> Bool {
+spec fn are_least_depths(depths: [Int], records: [Record], only_defaults: Bool) -> Bool {
   depths.size == records.size and every at, depth in depths {
     1 <= depth <= records.size
       and (every field in records[at].fields {
@@ -75,21 +75,27 @@ spec fn are_least_below(
   }
 }
 
-pub spec fn has_depths_from(
-  record: Record,
-  linked: Record,
-  depths: [Int],
-  default_depths: [Int],
-) -> Bool {
+pub spec fn differs_only_in_depths(record: Record, linked: Record) -> Bool {
   record.name == linked.name
     and identical(record.positions, linked.positions)
+    and record.has_whole_defaults == linked.has_whole_defaults
     and record.fields.size == linked.fields.size
     and every at, field in record.fields {
       field.name == linked.fields[at].name
         and field.record == linked.fields[at].record
         and field.is_default == linked.fields[at].is_default
         and field.is_key == linked.fields[at].is_key
-        and field.depth == depth_by(field, depths)
-        and field.default_depth == depth_by(field, default_depths)
     }
+}
+
+spec fn has_depths_from(
+  record: Record,
+  linked: Record,
+  depths: [Int],
+  default_depths: [Int],
+) -> Bool {
+  differs_only_in_depths(record, linked) and every field in record.fields {
+    field.depth == depth_by(field, depths)
+      and field.default_depth == depth_by(field, default_depths)
+  }
 }

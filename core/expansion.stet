@@ -26,10 +26,11 @@ pub fn check(layout: Layout, limit: Size) fails SchemaError {
 fn expansion_of(layout: Layout, scope: Scope, below: [Expansion], limit: Size) -> Expansion {
   proved require layout.has(scope) and below.size == layout.records.size
 
-  // A mask holds these without writing them out.
-  if layout.has_whole_defaults(scope) { return :fields(0) }
-
   record = layout.record(scope)
+
+  // A mask holds these without writing them out.
+  if record.has_whole_defaults { return :fields(0) }
+
   var total = 0
   for field in record.fields {
     if not scope.has_room_for(field) { continue }

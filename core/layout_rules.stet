@@ -25,15 +25,3 @@ pub spec fn Layout.is_same_as(self, other: Layout) -> Bool {
     record.name == other.records[at].name and record.fields == other.records[at].fields
   }
 }
-
-// Whether each marked record has only default fields, which lead only to marked records.
-spec fn marks_whole_defaults(is_whole: [Bool], records: [Record]) -> Bool {
-  is_whole.size == records.size and every at, record in records {
-    if is_whole[at] {
-      every field in record.fields {
-        field.is_default
-          and (field.record is not some(id) or (Int(id) < is_whole.size and is_whole[Int(id)]))
-      }
-    }
-  }
-}

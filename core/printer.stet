@@ -41,17 +41,20 @@ fn Printer.fields(edit self, tree: Tree, layout: Layout, scope: Scope) fails Tex
   decreases scope.levels
   claim @max_bytes == old @max_bytes and (succeeds or @max_bytes is not none)
 
-  // Spelling out all of a recursive type could take millions of names. A flat record is short.
-  if tree is :everything { return @add(layout.flat_names(scope) else "**") }
+  record = layout.record(scope)
 
-  fields = layout.record(scope).fields
+  // Spelling out all of a recursive type could take millions of names. A flat record is short.
+  if tree is :everything {
+    return @add(record.outline.flat_names(scope.levels) else "**")
+  }
+
   start = @out.size
   var slots = SlotCounter {}
-  for at, field in fields {
+  for at, field in record.fields {
     invariant slots.count == layout.slots_before(scope, at)
 
     slot = slots.next(field, scope) else continue
-    proof field_has_slot(layout, scope, at, fields.size)
+    proof field_has_slot(layout, scope, at, record.fields.size)
     child = tree.child(slot)
     if child is :nothing and not field.is_key { continue }
 

@@ -1,9 +1,18 @@
-// One record type of a layout.
+// All that a layout knows about one record type.
 import ./declaration { is_name }
 import ./layout { RecordId }
+import ./outline { Outline }
 
-// `positions` finds a field by its name.
-pub data Record { name: Text, fields: List<LinkedField>, positions: Map<Text, Size> }
+// Linking makes a record, and `Layout.new` then fills in what has a default value here.
+pub data Record {
+  name: Text,
+  fields: List<LinkedField>,
+  // Finds a field by its name.
+  positions: Map<Text, Size>,
+  // Whether its defaults are all that it has, however far down.
+  has_whole_defaults: Bool = false,
+  outline: Outline = Outline {},
+}
 
 // A declared field, with its record type looked up.
 pub data LinkedField {

@@ -227,7 +227,7 @@ fn Picks.to_include(
   if extent is :everything { return :everything }
 
   // Recursive defaults can have far too many paths to visit.
-  if extent is :defaults and layout.has_whole_defaults(scope) {
+  if extent is :defaults and layout.record(scope).has_whole_defaults {
     proof whole_defaults(layout, scope)
     return :everything
   }

@@ -114,14 +114,16 @@ proof fn whole_trees(layout: Layout, scope: Scope) {
 }
 
 proof fn whole_default_path(path: [Step], layout: Layout, scope: Scope) {
-  require layout.has(scope), layout.has_whole_defaults(scope), paths.is_path(path, layout, scope)
+  require layout.has(scope),
+    layout.record(scope).has_whole_defaults,
+    paths.is_path(path, layout, scope)
   claim are_defaults(path)
 
   if path.size > 1 { whole_default_path(path[1..], layout, below(scope, path[0])) }
 }
 
 proof fn whole_defaults(layout: Layout, scope: Scope) {
-  require layout.has(scope), layout.has_whole_defaults(scope)
+  require layout.has(scope), layout.record(scope).has_whole_defaults
   claim every path: FieldPath {
     if is_plain_path(path.steps, layout, scope) { are_defaults(path.steps) }
   } by {
