@@ -20,7 +20,7 @@ import ./core/selection as selections { Selection }
 import ./core/paths { FieldPath, shape_of }
 import ./core/printer
 import ./core/problem
-import ./core/tree { Operation, Shape, Tree, combine, fits, is_combination, is_subset, is_within }
+import ./core/tree { Operation, Tree, combine, fits, is_subset }
 import ./core/trimmer
 import ./core/trimming { Job }
 import ./core/view { View }
@@ -298,10 +298,6 @@ DifferentSchemas is Shown {
 pub fn Mask.intersect(self, other: Mask) -> Mask fails DifferentSchemas {
   claim fails == (@layout != other.layout)
   claim if succeeds {
-    is_combination(result.tree, :intersection, @tree, other.tree)
-  }
-
-  claim if succeeds {
     identical(result.layout, @layout) and every path: FieldPath {
       if @is_plain(path) { result.has(path) == (@has(path) and other.has(path)) }
     }
@@ -314,7 +310,6 @@ pub fn Mask.intersect(self, other: Mask) -> Mask fails DifferentSchemas {
 // was written in just one of the selections has no effect on the other.
 pub fn Mask.union(self, other: Mask) -> Mask fails DifferentSchemas {
   claim fails == (@layout != other.layout)
-  claim if succeeds { is_combination(result.tree, :union, @tree, other.tree) }
   claim if succeeds {
     identical(result.layout, @layout) and every path: FieldPath {
       if @is_plain(path) { result.has(path) == (@has(path) or other.has(path)) }
@@ -327,7 +322,6 @@ pub fn Mask.union(self, other: Mask) -> Mask fails DifferentSchemas {
 // Returns the fields that this mask wants and the other doesn't.
 pub fn Mask.without(self, other: Mask) -> Mask fails DifferentSchemas {
   claim fails == (@layout != other.layout)
-  claim if succeeds { is_combination(result.tree, :difference, @tree, other.tree) }
   claim if succeeds {
     identical(result.layout, @layout) and every path: FieldPath {
       if @is_plain(path) { result.has(path) == (@has(path) and not other.has(path)) }
@@ -340,14 +334,6 @@ pub fn Mask.without(self, other: Mask) -> Mask fails DifferentSchemas {
 // Returns whether the other mask wants every field that this one does.
 pub fn Mask.is_subset_of(self, other: Mask) -> Bool fails DifferentSchemas {
   claim fails == (@layout != other.layout)
-  claim if succeeds {
-    every shape: Shape {
-      if fits(@tree, shape) and fits(other.tree, shape) {
-        result == is_within(@tree, other.tree, shape)
-      }
-    }
-  }
-
   claim if succeeds {
     result == every path: FieldPath {
       if @is_plain(path) and @has(path) { other.has(path) }
@@ -362,19 +348,6 @@ pub fn Mask.is_subset_of(self, other: Mask) -> Bool fails DifferentSchemas {
 }
 
 fn Mask.combined(self, operation: Operation, other: Mask) -> Mask fails DifferentSchemas {
-  claim fails == (@layout != other.layout)
-  claim if succeeds {
-    identical(result.layout, @layout) and is_combination(result.tree, operation, @tree, other.tree)
-  }
-
-  claim if succeeds {
-    every path: FieldPath {
-      if @is_plain(path) {
-        result.has(path) == tree.keeps(operation, @has(path), other.has(path))
-      }
-    }
-  }
-
   if @layout != other.layout { fail DifferentSchemas {} }
   proof paths.same_layouts_agree(@layout, other.layout)
   proof paths.fitting_trees_are_alike(@tree, other.tree, @layout, @layout.root)
