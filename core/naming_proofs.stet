@@ -1,44 +1,6 @@
 // Shows that no record which a text names is lost to the depth limit. None of this is compiled.
 part of selection
 
-// Whether there's an offset for each name on a path.
-spec fn Picks.is_named(self, record: [Step]) -> Bool {
-  step = record.first() else return true
-  @fields.get(step.at) is some(inner) and inner.named_at is not none and inner.is_named(record[1..])
-}
-
-// Whether a record's defaults have room, or else `first_lost` will look at it.
-spec fn Picks.watches(self, record: [Step], levels: Int) -> Bool {
-  has_room_for_defaults(record, levels) or (record.size < levels and @is_named(record))
-}
-
-// The same, for each record that a term names outside of its presets and exclusions.
-pub spec fn Selection.watches_names(self, term: Term, layout: Layout, scope: Scope) -> Bool {
-  opaque
-
-  scope.levels > 0 and every path: FieldPath {
-    if paths.is_path(path.steps, layout, scope) and meaning.opens(term, path.steps) {
-      @included.watches(path.steps, scope.levels)
-    }
-  }
-}
-
-// Whether a record that's watched has room for its defaults, or doesn't start from them.
-spec fn Picks.keeps(self, record: [Step], levels: Int) -> Bool {
-  if @watches(record, levels) {
-    has_room_for_defaults(record, levels) or @includes_in(record)
-  }
-}
-
-// The same, for each record at or under the fields before position `end`.
-pub spec fn Picks.loses_nothing(self, end: Int, layout: Layout, scope: Scope) -> Bool {
-  every path: FieldPath {
-    if paths.is_path(path.steps, layout, scope) and path.steps.size > 0 and path.steps[0].at < end {
-      @keeps(path.steps, scope.levels)
-    }
-  }
-}
-
 pub proof fn sum_watches(
   sum: Selection,
   a: Selection,

@@ -1,5 +1,24 @@
-// Carries what's proved about a Tree's children over to the paths of a layout.
+// Shows what's true of a layout's paths, and carries what's proved about a Tree over to them.
 part of paths
+
+pub proof fn start_of_path(path: [Step], size: Int, layout: Layout, scope: Scope) {
+  require is_path(path, layout, scope), 0 <= size <= path.size
+  decreases size
+  claim is_path(path[..size], layout, scope)
+
+  if size > 0 {
+    start_of_path(path[1..], size - 1, layout, below(scope, path[0]))
+  }
+}
+
+pub proof fn paths_ignore_levels(path: [Step], layout: Layout, a: Scope, b: Scope) {
+  require a.record == b.record
+  claim is_path(path, layout, a) == is_path(path, layout, b)
+
+  if path.first() is some(step) {
+    paths_ignore_levels(path[1..], layout, below(a, step), below(b, step))
+  }
+}
 
 pub proof fn same_layouts_agree(a: Layout, b: Layout) {
   require a.is_same_as(b)
@@ -87,6 +106,31 @@ pub proof fn whole_tree(tree: Tree, path: [Step], layout: Layout, scope: Scope) 
   claim contains(tree, path, layout, scope) == (tree is :everything and has_room(path, scope))
 
   if path.first() is some(step) { whole_tree(tree, path[1..], layout, below(scope, step)) }
+}
+
+pub proof fn whole_trees(layout: Layout, scope: Scope) {
+  claim every path: FieldPath {
+    contains(:everything, path.steps, layout, scope) == has_room(path.steps, scope)
+      and not contains(:nothing, path.steps, layout, scope)
+  } by {
+    whole_tree(:nothing, path.steps, layout, scope)
+  }
+}
+
+proof fn whole_default_path(path: [Step], layout: Layout, scope: Scope) {
+  require layout.has(scope), layout.record(scope).has_whole_defaults, is_path(path, layout, scope)
+  claim are_defaults(path)
+
+  if path.size > 1 { whole_default_path(path[1..], layout, below(scope, path[0])) }
+}
+
+pub proof fn whole_defaults(layout: Layout, scope: Scope) {
+  require layout.has(scope), layout.record(scope).has_whole_defaults
+  claim every path: FieldPath {
+    if is_plain_path(path.steps, layout, scope) { are_defaults(path.steps) }
+  } by {
+    whole_default_path(path.steps, layout, scope)
+  }
 }
 
 pub proof fn path_follows_route(tree: Tree, path: [Step], layout: Layout, scope: Scope) {

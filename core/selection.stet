@@ -1,5 +1,5 @@
 // What a selection names, before defaults and the depth limit are applied.
-part selection_rules, selection_proofs, naming_proofs
+part selection_rules, selection_proofs, naming_proofs, resolving_proofs
 
 import ./declaration { Levels }
 import ./keys { with_keys }
@@ -80,7 +80,7 @@ pub fn Selection.resolve(self, layout: Layout, edit budget: Budget) -> Tree fail
 
   // `-*` is the empty mask's standard form, so it mustn't pay for the defaults that it starts from.
   if @excluded.extent is not :unnamed {
-    proof whole_trees(layout, layout.root)
+    proof paths.whole_trees(layout, layout.root)
     return :nothing
   }
 
@@ -228,7 +228,7 @@ fn Picks.to_include(
 
   // Recursive defaults can have far too many paths to visit.
   if extent is :defaults and layout.record(scope).has_whole_defaults {
-    proof whole_defaults(layout, scope)
+    proof paths.whole_defaults(layout, scope)
     return :everything
   }
 
@@ -266,7 +266,7 @@ fn Picks.to_exclude(self, layout: Layout, scope: Scope, edit budget: Budget) -> 
   claim if succeeds { fits(result, shape_of(layout, scope)) }
   claim if succeeds { stands_for(result, self, :exclusion, layout, scope) }
 
-  proof whole_trees(layout, scope)
+  proof paths.whole_trees(layout, scope)
   if @extent is not :unnamed { return :everything }
   if @fields.is_empty() { return :nothing }
 

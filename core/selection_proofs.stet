@@ -1,80 +1,6 @@
 // Shows that each way of building a Selection keeps the meaning of the text that it was read from.
 part of selection
 
-// Whether a selection names just what a term does, down to the depth limit. The term has no
-// presets.
-pub spec fn Selection.means(self, term: Term, layout: Layout, scope: Scope) -> Bool {
-  opaque
-
-  every path: FieldPath {
-    if paths.is_path(path.steps, layout, scope) and path.steps.size <= scope.levels {
-      @agrees_on(path.steps, term, scope.levels)
-    }
-  }
-}
-
-spec fn Selection.agrees_on(self, path: [Step], term: Term, levels: Int) -> Bool {
-  agrees_on_field = @excluded.covers(path) == meaning.excludes(term, path)
-    and @included.covers(path) == meaning.covers(term, path)
-    and @included.asks_for(path) == meaning.asks_for(term, path)
-
-  agrees_on_record = @included.opens(path) == meaning.opens(term, path)
-    and @included.chooses_in(path) == meaning.chooses_in(term, path)
-    and @included.includes_in(path) == meaning.includes_in(term, path)
-
-  (agrees_on_field or not ends_plain(path)) and (agrees_on_record or path.size >= levels)
-}
-
-spec fn ends_plain(path: [Step]) -> Bool {
-  path.size > 0 and path[path.size - 1].field.record is none
-}
-
-spec fn Picks.opens(self, record: [Step]) -> Bool {
-  step = record.first() else return true
-  @fields.get(step.at) is some(inner) and inner.opens(record[1..])
-}
-
-spec fn Picks.chooses_in(self, record: [Step]) -> Bool {
-  step = record.first() else return not @is_empty()
-  @fields.get(step.at) is some(inner) and inner.chooses_in(record[1..])
-}
-
-spec fn Picks.includes_in(self, record: [Step]) -> Bool {
-  step = record.first() else return @has_inclusions()
-  @fields.get(step.at) is some(inner) and inner.includes_in(record[1..])
-}
-
-pub spec fn is_merger(merged: Picks, a: Picks, b: Picks, levels: Int) -> Bool {
-  decreases (levels, 1)
-
-  merged.extent == wider(a.extent, b.extent)
-    and merged.named_at == earlier(a.named_at, b.named_at)
-    and (levels <= 0 or every at: Size {
-      is_merger_at(merged.fields.get(at), a.fields.get(at), b.fields.get(at), levels)
-    })
-}
-
-spec fn is_merger_at(merged: Picks?, a: Picks?, b: Picks?, levels: Int) -> Bool {
-  decreases (levels, 0)
-
-  left = a else return identical(merged, b)
-  right = b else return identical(merged, a)
-  levels > 0 and merged is some(both) and is_merger(both, left, right, levels - 1)
-}
-
-spec fn is_cut(kept: Picks, whole: Picks, levels: Int) -> Bool {
-  decreases levels
-
-  kept.extent == whole.extent
-    and (levels <= 0 or every at: Size {
-      if whole.fields.get(at) is some(inner) {
-        kept.fields.get(at) is some(part) and is_cut(part, inner, levels - 1)
-      } else {
-        not kept.fields.has(at)
-      }
-    })
-}
-
 proof fn merger_on(path: [Step], merged: Picks, a: Picks, b: Picks, levels: Int) {
   require is_merger(merged, a, b, levels), path.size <= levels
   decreases path.size
@@ -143,19 +69,6 @@ pub proof fn sum_means(
   }
 }
 
-proof fn paths_ignore_levels(path: [Step], layout: Layout, a: Scope, b: Scope) {
-  require a.record == b.record
-  claim paths.is_path(path, layout, a) == paths.is_path(path, layout, b)
-
-  if path.first() is some(step) {
-    paths_ignore_levels(path[1..], layout, below(a, step), below(b, step))
-  }
-}
-
-pub spec fn Selection.is_cut_from(self, whole: Selection, levels: Int) -> Bool {
-  is_cut(@included, whole.included, levels) and is_cut(@excluded, whole.excluded, levels)
-}
-
 pub proof fn cut_means(
   kept: Selection,
   whole: Selection,
@@ -173,7 +86,7 @@ pub proof fn cut_means(
       kept.agrees_on(path.steps, term, scope.levels)
     }
   } by {
-    paths_ignore_levels(path.steps, layout, declared, scope)
+    paths.paths_ignore_levels(path.steps, layout, declared, scope)
     cut_on(path.steps, kept.included, whole.included, scope.levels)
     cut_on(path.steps, kept.excluded, whole.excluded, scope.levels)
   }
@@ -188,23 +101,6 @@ pub proof fn wildcards_mean(layout: Layout, scope: Scope) {
 pub proof fn exclusion_means(inner: Selection, term: Term, layout: Layout, scope: Scope) {
   require inner.means(term, layout, scope)
   claim inner.negated().means(:minus(term), layout, scope)
-}
-
-pub spec fn Selection.is_under(self, at: Size, offset: Size, inner: Selection) -> Bool {
-  @included.extent is :unnamed and @excluded.extent is :unnamed and every key: Size {
-    identical(
-      @included.fields.get(key),
-      if key == at { some(inner.included.named(offset)) } else { none },
-    )
-      and identical(
-        @excluded.fields.get(key),
-        if key == at and not inner.excluded.is_empty() {
-          some(inner.excluded.named(offset))
-        } else {
-          none
-        },
-      )
-  }
 }
 
 pub proof fn field_means(outer: Selection, at: Size, offset: Size, layout: Layout, scope: Scope) {
@@ -271,16 +167,6 @@ proof fn falls_back_at(picks: Picks, path: [Step], size: Int) {
   }
 }
 
-proof fn start_of_path(path: [Step], size: Int, layout: Layout, scope: Scope) {
-  require paths.is_path(path, layout, scope), 0 <= size <= path.size
-  decreases size
-  claim paths.is_path(path[..size], layout, scope)
-
-  if size > 0 {
-    start_of_path(path[1..], size - 1, layout, below(scope, path[0]))
-  }
-}
-
 // A selection that means a term has just the fields that the term selects.
 proof fn same_fields_as_term(
   selection: Selection,
@@ -300,7 +186,7 @@ proof fn same_fields_as_term(
     included.opens(steps[..size]) == meaning.opens(term, steps[..size])
       and included.chooses_in(steps[..size]) == meaning.chooses_in(term, steps[..size])
   } by {
-    start_of_path(steps, size, layout, scope)
+    paths.start_of_path(steps, size, layout, scope)
     spec record = FieldPath { steps: steps[..size] }
     prove selection.agrees_on(record.steps, term, scope.levels)
   }

@@ -1,4 +1,5 @@
-// Says which fields a Selection stands for, one path at a time. None of this is compiled.
+// Says which fields a Selection stands for, one path at a time, and how that compares with a tree
+// or a text. None of this is compiled.
 part of selection
 
 // Whether a selection's mask has the plain field at this path, if the depth limit allows the path.
@@ -104,152 +105,138 @@ spec fn children_stand_for(
   }
 }
 
-proof fn whole_trees(layout: Layout, scope: Scope) {
-  claim every path: FieldPath {
-    contains(:everything, path.steps, layout, scope) == has_room(path.steps, scope)
-      and not contains(:nothing, path.steps, layout, scope)
-  } by {
-    whole_tree(:nothing, path.steps, layout, scope)
-  }
-}
+// Whether a selection names just what a term does, down to the depth limit. The term has no
+// presets.
+pub spec fn Selection.means(self, term: Term, layout: Layout, scope: Scope) -> Bool {
+  opaque
 
-proof fn whole_default_path(path: [Step], layout: Layout, scope: Scope) {
-  require layout.has(scope),
-    layout.record(scope).has_whole_defaults,
-    paths.is_path(path, layout, scope)
-  claim are_defaults(path)
-
-  if path.size > 1 { whole_default_path(path[1..], layout, below(scope, path[0])) }
-}
-
-proof fn whole_defaults(layout: Layout, scope: Scope) {
-  require layout.has(scope), layout.record(scope).has_whole_defaults
-  claim every path: FieldPath {
-    if is_plain_path(path.steps, layout, scope) { are_defaults(path.steps) }
-  } by {
-    whole_default_path(path.steps, layout, scope)
-  }
-}
-
-// Whether a field is part of what its record's extent stands for.
-spec fn is_in_extent(picks: Picks, has_defaults: Bool, field: LinkedField) -> Bool {
-  picks.extent is :each_field
-    or (field.is_default and (picks.extent is :defaults or picks.fields.is_empty() or has_defaults))
-}
-
-proof fn included_child(
-  child: Tree,
-  at: Size,
-  picks: Picks,
-  has_defaults: Bool,
-  layout: Layout,
-  scope: Scope,
-) {
-  require at < layout.fields_in(scope).size, picks.extent is not :everything
-
-  spec field = layout.fields_in(scope)[at]
-  spec is_covered = is_in_extent(picks, has_defaults, field)
-
-  require if not is_covered and not picks.fields.has(at) {
-    child is :nothing
-  } else if scope.inside(field) is some(inside) {
-    stands_for(child, picks.fields.get(at) else no_picks, :inclusion(is_covered), layout, inside)
-  } else {
-    child is :everything
-  }
-
-  claim child_stands_for(child, at, picks, :inclusion(has_defaults), layout, scope)
-
-  prove every path: FieldPath {
-    if is_plain_path(path.steps, layout, scope)
-        and has_room(path.steps, scope)
-        and path.steps[0].at == at {
-      contains(child, path.steps[1..], layout, below(scope, path.steps[0]))
-        == picks.has(path.steps, :inclusion(has_defaults))
-    }
-  } by {
-    spec rest = FieldPath { steps: path.steps[1..] }
-    spec inside = below(scope, path.steps[0])
-    whole_tree(:nothing, rest.steps, layout, inside)
-  }
-}
-
-proof fn excluded_child(child: Tree, at: Size, picks: Picks, layout: Layout, scope: Scope) {
-  require at < layout.fields_in(scope).size, picks.extent is :unnamed
-
-  spec field = layout.fields_in(scope)[at]
-
-  require if picks.fields.get(at) is some(inner) {
-    if scope.inside(field) is some(inside) {
-      stands_for(child, inner, :exclusion, layout, inside)
-    } else {
-      child is :everything
-    }
-  } else {
-    child is :nothing
-  }
-
-  claim child_stands_for(child, at, picks, :exclusion, layout, scope)
-
-  prove every path: FieldPath {
-    if is_plain_path(path.steps, layout, scope)
-        and has_room(path.steps, scope)
-        and path.steps[0].at == at {
-      contains(child, path.steps[1..], layout, below(scope, path.steps[0]))
-        == picks.has(path.steps, :exclusion)
-    }
-  } by {
-    spec rest = FieldPath { steps: path.steps[1..] }
-    spec inside = below(scope, path.steps[0])
-    whole_tree(:nothing, rest.steps, layout, inside)
-  }
-}
-
-proof fn record_of_children(
-  children: [Tree],
-  picks: Picks,
-  side: Side,
-  layout: Layout,
-  scope: Scope,
-) {
-  require children_stand_for(children, layout.fields_in(scope).size, picks, side, layout, scope)
-  claim every tree: Tree {
-    if every slot, child in children { child == child_of(tree, slot) } {
-      stands_for(tree, picks, side, layout, scope)
+  every path: FieldPath {
+    if paths.is_path(path.steps, layout, scope) and path.steps.size <= scope.levels {
+      @agrees_on(path.steps, term, scope.levels)
     }
   }
 }
 
-proof fn keys_are_given(
-  keyed: Tree,
-  selected: Tree,
-  excluded: Tree,
-  selection: Selection,
-  layout: Layout,
-) {
-  spec root = layout.root
+spec fn Selection.agrees_on(self, path: [Step], term: Term, levels: Int) -> Bool {
+  agrees_on_field = @excluded.covers(path) == meaning.excludes(term, path)
+    and @included.covers(path) == meaning.covers(term, path)
+    and @included.asks_for(path) == meaning.asks_for(term, path)
 
-  require fits(keyed, shape_of(layout, root)), fits(selected, shape_of(layout, root))
-  require keys.adds_keys(keyed, selected, excluded, layout, root)
-  require stands_for(excluded, selection.excluded, :exclusion, layout, root)
-  require every path: FieldPath {
-    if is_plain_path(path.steps, layout, root) {
-      contains(selected, path.steps, layout, root)
-        == (path.steps.size <= root.levels and selection.selects(path.steps))
+  agrees_on_record = @included.opens(path) == meaning.opens(term, path)
+    and @included.chooses_in(path) == meaning.chooses_in(term, path)
+    and @included.includes_in(path) == meaning.includes_in(term, path)
+
+  (agrees_on_field or not ends_plain(path)) and (agrees_on_record or path.size >= levels)
+}
+
+spec fn ends_plain(path: [Step]) -> Bool {
+  path.size > 0 and path[path.size - 1].field.record is none
+}
+
+spec fn Picks.opens(self, record: [Step]) -> Bool {
+  step = record.first() else return true
+  @fields.get(step.at) is some(inner) and inner.opens(record[1..])
+}
+
+spec fn Picks.chooses_in(self, record: [Step]) -> Bool {
+  step = record.first() else return not @is_empty()
+  @fields.get(step.at) is some(inner) and inner.chooses_in(record[1..])
+}
+
+spec fn Picks.includes_in(self, record: [Step]) -> Bool {
+  step = record.first() else return @has_inclusions()
+  @fields.get(step.at) is some(inner) and inner.includes_in(record[1..])
+}
+
+// Whether `merged` names all that `a` and `b` do, down to `levels` names.
+pub spec fn is_merger(merged: Picks, a: Picks, b: Picks, levels: Int) -> Bool {
+  decreases (levels, 1)
+
+  merged.extent == wider(a.extent, b.extent)
+    and merged.named_at == earlier(a.named_at, b.named_at)
+    and (levels <= 0 or every at: Size {
+      is_merger_at(merged.fields.get(at), a.fields.get(at), b.fields.get(at), levels)
+    })
+}
+
+spec fn is_merger_at(merged: Picks?, a: Picks?, b: Picks?, levels: Int) -> Bool {
+  decreases (levels, 0)
+
+  left = a else return identical(merged, b)
+  right = b else return identical(merged, a)
+  levels > 0 and merged is some(both) and is_merger(both, left, right, levels - 1)
+}
+
+// Whether a selection names what `whole` does, down to `levels` names.
+pub spec fn Selection.is_cut_from(self, whole: Selection, levels: Int) -> Bool {
+  is_cut(@included, whole.included, levels) and is_cut(@excluded, whole.excluded, levels)
+}
+
+spec fn is_cut(kept: Picks, whole: Picks, levels: Int) -> Bool {
+  decreases levels
+
+  kept.extent == whole.extent
+    and (levels <= 0 or every at: Size {
+      if whole.fields.get(at) is some(inner) {
+        kept.fields.get(at) is some(part) and is_cut(part, inner, levels - 1)
+      } else {
+        not kept.fields.has(at)
+      }
+    })
+}
+
+// Whether a selection is just `inner`, inside the field at this position.
+pub spec fn Selection.is_under(self, at: Size, offset: Size, inner: Selection) -> Bool {
+  @included.extent is :unnamed and @excluded.extent is :unnamed and every key: Size {
+    identical(
+      @included.fields.get(key),
+      if key == at { some(inner.included.named(offset)) } else { none },
+    )
+      and identical(
+        @excluded.fields.get(key),
+        if key == at and not inner.excluded.is_empty() {
+          some(inner.excluded.named(offset))
+        } else {
+          none
+        },
+      )
+  }
+}
+
+// Whether there's an offset for each name on a path.
+spec fn Picks.is_named(self, record: [Step]) -> Bool {
+  step = record.first() else return true
+  @fields.get(step.at) is some(inner) and inner.named_at is not none and inner.is_named(record[1..])
+}
+
+// Whether a record's defaults have room, or else `first_lost` will look at it.
+spec fn Picks.watches(self, record: [Step], levels: Int) -> Bool {
+  has_room_for_defaults(record, levels) or (record.size < levels and @is_named(record))
+}
+
+// The same, for each record that a term names outside of its presets and exclusions.
+pub spec fn Selection.watches_names(self, term: Term, layout: Layout, scope: Scope) -> Bool {
+  opaque
+
+  scope.levels > 0 and every path: FieldPath {
+    if paths.is_path(path.steps, layout, scope) and meaning.opens(term, path.steps) {
+      @included.watches(path.steps, scope.levels)
     }
   }
+}
 
-  claim every path: FieldPath {
-    if is_plain_path(path.steps, layout, root) {
-      contains(keyed, path.steps, layout, root)
-        == (path.steps.size <= root.levels and selection.gives(path.steps, layout))
+// Whether a record that's watched has room for its defaults, or doesn't start from them.
+spec fn Picks.keeps(self, record: [Step], levels: Int) -> Bool {
+  if @watches(record, levels) {
+    has_room_for_defaults(record, levels) or @includes_in(record)
+  }
+}
+
+// The same, for each record at or under the fields before position `end`.
+pub spec fn Picks.loses_nothing(self, end: Int, layout: Layout, scope: Scope) -> Bool {
+  every path: FieldPath {
+    if paths.is_path(path.steps, layout, scope) and path.steps.size > 0 and path.steps[0].at < end {
+      @keeps(path.steps, scope.levels)
     }
-  } by {
-    spec record = record_of(path.steps)
-    paths.room_goes_by_length(path.steps, layout, root)
-    paths.path_follows_route(keyed, path.steps, layout, root)
-    start_of_path(path.steps, path.steps.size - 1, layout, root)
-    paths.records_go_by_fields(selected, record, layout)
-    prove contains(selected, record, layout, root) == selection.selects_in(record, layout)
   }
 }
