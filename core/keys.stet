@@ -1,5 +1,5 @@
 // Adds to a set of fields the key of each record that it has a part of.
-part key_proofs
+part key_rules, key_proofs
 
 import ./layout { Layout, Scope, SlotCounter }
 import ./paths {

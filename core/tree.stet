@@ -124,6 +124,15 @@ pub spec data Shape { fields: List<Shape> }
 // A path of any length.
 pub spec data Route { steps: List<Size> }
 
+pub spec fn child_of(tree: Tree, at: Int) -> Tree {
+  if tree is :mixed(record) and 0 <= at < record.children.size { record.children[at] } else { tree }
+}
+
+pub spec fn descendant_of(tree: Tree, path: [Size]) -> Tree {
+  at = path.first() else return tree
+  descendant_of(child_of(tree, at), path[1..])
+}
+
 pub spec fn leads_to_plain_field(shape: Shape, path: [Size]) -> Bool {
   if path.is_empty() { return shape.fields.is_empty() }
   path[0] < shape.fields.size and leads_to_plain_field(shape.fields[path[0]], path[1..])
@@ -187,13 +196,4 @@ pub spec fn is_within(subset: Tree, whole: Tree, shape: Shape) -> Bool {
       holds(whole, route.steps)
     }
   }
-}
-
-// A set of fields has only one tree, so comparing or printing a tree does the same for the set.
-pub proof fn same_fields_make_same_tree(a: Tree, b: Tree, shape: Shape) {
-  require fits(a, shape), fits(b, shape)
-
-  claim (a == b) == (is_within(a, b, shape) and is_within(b, a, shape))
-
-  if a != b { different_trees_differ_in_a_field(a, b, shape) }
 }

@@ -1,15 +1,6 @@
 // Shows that trees which differ have different fields, by finding one, and that combining works.
 part of tree
 
-pub spec fn child_of(tree: Tree, at: Int) -> Tree {
-  if tree is :mixed(record) and 0 <= at < record.children.size { record.children[at] } else { tree }
-}
-
-pub spec fn descendant_of(tree: Tree, path: [Size]) -> Tree {
-  at = path.first() else return tree
-  descendant_of(child_of(tree, at), path[1..])
-}
-
 spec fn first_difference(a: Tree, b: Tree, shape: Shape) -> Int? {
   range_list(0, shape.fields.size).find_where(at => child_of(a, at) != child_of(b, at))
 }
@@ -28,6 +19,15 @@ pub proof fn different_trees_differ_in_a_field(a: Tree, b: Tree, shape: Shape) {
   if first_difference(a, b, shape) is some(at) {
     different_trees_differ_in_a_field(child_of(a, at), child_of(b, at), shape.fields[at])
   }
+}
+
+// A set of fields has only one tree, so comparing or printing a tree does the same for the set.
+pub proof fn same_fields_make_same_tree(a: Tree, b: Tree, shape: Shape) {
+  require fits(a, shape), fits(b, shape)
+
+  claim (a == b) == (is_within(a, b, shape) and is_within(b, a, shape))
+
+  if a != b { different_trees_differ_in_a_field(a, b, shape) }
 }
 
 // A record's fields are combined once each of its children are.
