@@ -39,14 +39,24 @@ pub fn push_child(edit children: List<Tree>, slot: Size, take child: Tree) {
 pub fn Tree.has(self, path: [Size]) -> Bool {
   require path.size <= highest_max_depth
   proved require stays_inside(self, path)
-  decreases path.size
   claim result == holds(self, path)
 
-  match self {
-    :nothing => false
-    :everything => true
-    :mixed(record) => path.is_empty() or record.children[path[0]].has(path[1..])
+  proof holds_its_descendants(self, path)
+  @descendant(path) is not :nothing
+}
+
+// Returns the tree of the field at this path.
+pub fn Tree.descendant(self, path: [Size]) -> read Tree {
+  require path.size <= highest_max_depth
+  proved require stays_inside(self, path)
+  decreases path.size
+  claim result == descendant_of(self, path)
+
+  if self is :mixed(record) and not path.is_empty() {
+    return record.children[path[0]].descendant(path[1..])
   }
+
+  self
 }
 
 pub type Operation = intersection | union | difference
@@ -106,16 +116,6 @@ pub fn Tree.child(self, at: Size) -> read Tree {
   if self is :mixed(record) { record.children[at] } else { self }
 }
 
-// Returns the tree of the field at this path.
-pub fn Tree.descendant(self, path: [Size]) -> read Tree {
-  require path.size <= highest_max_depth
-  proved require stays_inside(self, path)
-  decreases path.size
-  claim result == descendant_of(self, path)
-
-  if path.is_empty() { self } else { @child(path[0]).descendant(path[1..]) }
-}
-
 // The claims are written in terms of these definitions, which are never compiled.
 
 // The fields of a record, down to the depth limit. A plain field has none.
@@ -129,6 +129,8 @@ pub spec fn child_of(tree: Tree, at: Int) -> Tree {
 }
 
 pub spec fn descendant_of(tree: Tree, path: [Size]) -> Tree {
+  claim if tree is not :mixed(_) { result == tree }
+
   at = path.first() else return tree
   descendant_of(child_of(tree, at), path[1..])
 }

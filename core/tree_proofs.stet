@@ -1,5 +1,14 @@
-// Shows that trees which differ have different fields, by finding one, and that combining works.
+// Shows that trees which differ have different fields, by finding one, and that looking up and
+// combining work.
 part of tree
+
+proof fn holds_its_descendants(tree: Tree, path: [Size]) {
+  require stays_inside(tree, path)
+  decreases path.size
+  claim holds(tree, path) == (descendant_of(tree, path) is not :nothing)
+
+  if path.first() is some(at) { holds_its_descendants(child_of(tree, at), path[1..]) }
+}
 
 spec fn first_difference(a: Tree, b: Tree, shape: Shape) -> Int? {
   range_list(0, shape.fields.size).find_where(at => child_of(a, at) != child_of(b, at))
