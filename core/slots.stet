@@ -35,30 +35,34 @@ pub fn Layout.slot(self, scope: Scope, at: Size) -> Size? {
 
 // Remembers the slots of each scope that it's asked about. Calling `Layout.slot` for each member of
 // a response would take the square of a record's width.
-pub type SlotCache { pub readonly layout: read Layout, known: Map<Scope, List<Size?>> }
-  claim every scope, slots in @known {
-    slots.size == @layout.fields_in(scope).size and @layout.are_slots(slots, scope)
-  }
+pub data SlotCache { known: Map<Scope, List<Size?>> = Map() }
 
-pub fn SlotCache.new(layout: Layout) -> SlotCache { SlotCache { layout, known: Map() } }
-
-pub fn SlotCache.slot(edit self, scope: Scope, at: Size) -> Size? {
-  proved require at < @layout.fields_in(scope).size
-  claim result == @layout.slot(scope, at)
+pub fn SlotCache.slot(edit self, layout: Layout, scope: Scope, at: Size) -> Size? {
+  proved require @is_true(layout) and at < layout.fields_in(scope).size
+  claim @is_true(layout) and result == layout.slot(scope, at)
 
   if @known.get(scope) is some(slots) { return slots[at] }
 
+  slots = layout.slots(scope)
+  slot = slots[at]
+  @known[scope] = slots
+  slot
+}
+
+fn Layout.slots(self, scope: Scope) -> List<Size?> {
+  proved require @has(scope)
+  claim result.size == @fields_in(scope).size and @are_slots(result, scope)
+
   var slots = List<Size?>(), counter = SlotCounter {}
-  for done, field in @layout.record(scope).fields {
-    invariant slots.size == done and counter.count == @layout.slots_before(scope, done)
-    invariant @layout.are_slots(slots, scope)
+  for at, field in @record(scope).fields {
+    invariant slots.size == at
+      and counter.count == @slots_before(scope, at)
+      and @are_slots(slots, scope)
 
     slots.push(counter.next(field, scope))
   }
 
-  slot = slots[at]
-  @known[scope] = slots
-  slot
+  slots
 }
 
 // The claims are written in terms of these definitions, which are never compiled.
@@ -77,5 +81,11 @@ spec fn Layout.are_slots(self, slots: [Size?], scope: Scope) -> Bool {
   slots.size <= @fields_in(scope).size and every at, found in slots {
     (found is not none) == scope.has_room_for(@fields_in(scope)[at])
       and (found is not some(slot) or slot == @slots_before(scope, at))
+  }
+}
+
+pub spec fn SlotCache.is_true(self, layout: Layout) -> Bool {
+  every scope, slots in @known {
+    slots.size == layout.fields_in(scope).size and layout.are_slots(slots, scope)
   }
 }

@@ -51,7 +51,7 @@ pub fn trim(response: Str, start: View, layout: Layout) -> Text fails ResponseEr
     }
   }
 
-  var trimmer = Trimmer { layout, slots: SlotCache.new(layout) }
+  var trimmer = Trimmer { layout }
   trimmer.records(document.root(), start, max_nesting) catch e {
     fail ResponseError.expected_record(e.place.trim_prefix("."))
   }
@@ -62,8 +62,8 @@ pub fn trim(response: Str, start: View, layout: Layout) -> Text fails ResponseEr
 // Each list and object that this passes up through puts its own step, `[2]` or `.name`, in front.
 type NotARecord { place: Text = "" }
 
-type Trimmer { layout: read Layout, slots: SlotCache, out: Text = "" }
-  claim identical(@slots.layout, @layout)
+type Trimmer { layout: read Layout, slots: SlotCache = SlotCache {}, out: Text = "" }
+  claim @slots.is_true(@layout)
 
 // Writes a value that stands where records belong.
 fn Trimmer.records(edit self, node: Node, view: View, nesting: Nesting) fails NotARecord {
@@ -158,7 +158,7 @@ fn Trimmer.object(edit self, members: Members, view: View, nesting: Nesting) fai
       }
 
     prove if not view.scope.has_room_for(field) { wanted is none }
-    slot = @slots.slot(view.scope, at) else continue
+    slot = @slots.slot(@layout, view.scope, at) else continue
     proof paths.field_has_slot(@layout, view.scope, at, record.fields.size)
     tree = view.tree.child(slot)
     prove if tree is :nothing { wanted is none }
