@@ -67,10 +67,15 @@ fn sample_post() -> Post {
   }
 }
 
+// A short selection can have a huge standard form, so a client's mask is printed within a limit.
+// This schema's longest is far shorter.
+const max_mask_bytes = 10_000
+
 fn answer(schema: Schema, allowed: Mask, fields: Str) {
   asked = schema.parse(fields) catch e { return Console.print("400 {e}") }
   mask = asked.intersect(allowed)
-  Console.print("200 {mask}")
+  printed = mask.text_within(max_mask_bytes) catch e { return Console.print("400 {e}") }
+  Console.print("200 {printed}")
   post = sample_post()
   print_post(mask, post)
   Console.print("  {mask.trim(json.encode_deep(post))}")
