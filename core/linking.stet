@@ -101,9 +101,7 @@ fn mark_defaults(edit record: Record, names: [Text]) fails SchemaError {
   proved require finds_fields(record) and every field in record.fields { not field.is_default }
   claim if succeeds { marks_defaults(record, old record, names) }
 
-  for done, name in names {
-    invariant marks_defaults(record, old record, names[..done])
-
+  for name in names {
     at = record.positions.get(name) else fail :unknown_default(Member { record: record.name, name })
 
     record.fields[at].is_default = true

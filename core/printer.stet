@@ -51,6 +51,7 @@ fn Printer.fields(edit self, tree: Tree, layout: Layout, scope: Scope) fails Tex
   start = @out.size
   var slots = SlotCounter {}
   for at, field in record.fields {
+    // Printing has no other claim that each child is printed under its own name.
     invariant slots.count == layout.slots_before(scope, at)
 
     slot = slots.next(field, scope) else continue
