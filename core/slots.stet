@@ -13,9 +13,10 @@ pub fn Scope.has_room_for(self, field: LinkedField) -> Bool { field.depth <= @le
 // Numbers the slots for a loop over a record, which shows it each field in declared order.
 pub data SlotCounter { count: Size = 0 }
 
-// This is inline so that each loop's own bound removes the test for overflow.
+// This is inline so that the checker sees into it. It needs that to bound the depth of each
+// recursion that loops over slots, and to drop the test for overflow.
 pub inline fn SlotCounter.next(edit self, field: LinkedField, scope: Scope) -> Size? {
-  proved require @count < 1 << 56
+  require @count < 1 << 56
 
   if not scope.has_room_for(field) { return none }
   slot = @count
