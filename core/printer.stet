@@ -41,21 +41,20 @@ fn Printer.fields(edit self, tree: Tree, layout: Layout, scope: Scope) fails Tex
   decreases scope.levels
   claim @max_bytes == old @max_bytes and (succeeds or @max_bytes is not none)
 
-  record = layout.record(scope)
-
   // Spelling out all of a recursive type could take millions of names. A flat record is short.
   if tree is :everything {
-    return @add(record.outline.flat_names(scope.levels) else "**")
+    return @add(layout.record(scope).outline.flat_names(scope.levels) else "**")
   }
 
+  fields = layout.record(scope).fields
   start = @out.size
   var slots = SlotCounter {}
-  for at, field in record.fields {
+  for at, field in fields {
     // Printing has no other claim that each child is printed under its own name.
     invariant slots.count == layout.slots_before(scope, at)
 
     slot = slots.next(field, scope) else continue
-    proof field_has_slot(layout, scope, at, record.fields.size)
+    proof field_has_slot(layout, scope, at, fields.size)
     child = tree.child(slot)
     if child is :nothing and not field.is_key { continue }
 

@@ -54,13 +54,12 @@ fn Layout.slots(self, scope: Scope) -> List<Size?> {
   proved require @has(scope)
   claim result.size == @fields_in(scope).size and @are_slots(result, scope)
 
-  var slots = List<Size?>(), counter = SlotCounter {}
-  for at, field in @record(scope).fields {
-    invariant slots.size == at
-      and counter.count == @slots_before(scope, at)
-      and @are_slots(slots, scope)
+  fields = @record(scope).fields
+  var slots = List<Size?>.filled(fields.size, none), counter = SlotCounter {}
+  for at, field in fields {
+    invariant counter.count == @slots_before(scope, at) and @are_slots(slots[..at], scope)
 
-    slots.push(counter.next(field, scope))
+    slots[at] = counter.next(field, scope)
   }
 
   slots
