@@ -90,7 +90,8 @@ fn link_fields(
   record
 }
 
-// Fails for a key that isn't a plain field.
+// Fails for a key that isn't a plain field. That's reported in the field's turn, ahead of any
+// mistake in a later one.
 fn is_key(field: Field, declared: RecordType) -> Bool fails SchemaError {
   if declared.key != some(field.name) { return false }
   if field.record is none { return true }

@@ -30,6 +30,7 @@ pub spec fn Target.is_end_of(self, path: [Step], layout: Layout, root: Scope) ->
     and scope_after(path, root) == (@scope.inside(last.field) else @scope)
 }
 
+// A term with this sign before it.
 pub spec fn Sign.before(self, term: Term) -> Term {
   if self is :minus { :minus(term) } else { term }
 }
@@ -39,6 +40,7 @@ spec fn Parser.can_read(self, scope: Scope) -> Bool {
 }
 
 // Whether the parser has stopped where the grammar does, with a selection that means what it read.
+// The "-" that stands before it is applied later, but already says that no record can be lost.
 spec fn Parser.has_read(
   self,
   reading: Reading?,

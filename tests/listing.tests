@@ -1,4 +1,4 @@
-import fieldmask { SelectionError, nested, plain }
+import fieldmask { nested, plain }
 import ./helpers { refusal }
 import ./schemas { all_nodes, posts, sample_mask }
 import ./world { boxes }
